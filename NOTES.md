@@ -1,0 +1,14 @@
+# Notes
+
+## Open questions
+- **What are the symmetries of a shape with no cells?** Every shift is one, so they can't be listed. For now a shape has at least one cell, and an empty list is refused.
+- **Is turning a flat piece over a flip?** On the square grid it is. On the cubic grid it's a half turn, so there a flat piece equals its mirror image unless the caller keeps it upright.
+
+## Rules that must always hold
+1. Applying a composed motion gives the same as applying its parts in order.
+2. A motion's inverse puts everything back where it was.
+3. Things that move together stay together: a face still looks at the same neighbor, and a box still holds the same cells.
+4. Two shapes get the same canonical form exactly when an allowed motion carries one onto the other. Mirror images count as the same only if I permit flips.
+5. A shape's lists of symmetries and orientations miss none, repeat none, and have nothing that I didn't allow.
+6. A motion does what its description says.
+7. An answer is exact or it's refused. Nothing is rounded or wraps around.

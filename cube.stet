@@ -1,0 +1,8 @@
+// Rigid motions of the cubic grid.
+//
+// A positive quarter turn about z takes +x to +y. Likewise one about x takes +y to +z, and one
+// about y takes +z to +x.
+
+pub module
+
+part cube/direction, cube/orientation, cube/vector

@@ -1,0 +1,34 @@
+// The geometry that the claims are written in. None of it is compiled, and its numbers have no
+// limit.
+part of cube
+
+pub spec data Vector { x: Int, y: Int, z: Int }
+
+pub spec fn Vector.plus(self, other: Vector) -> Vector {
+  Vector { x: @x + other.x, y: @y + other.y, z: @z + other.z }
+}
+
+pub spec fn Vector.cross(self, other: Vector) -> Vector {
+  Vector {
+    x: @y * other.z - @z * other.y,
+    y: @z * other.x - @x * other.z,
+    z: @x * other.y - @y * other.x,
+  }
+}
+
+// The vector that goes a distance in this direction.
+pub spec fn Direction.times(self, distance: Int) -> Vector {
+  match self {
+    :plus_x => Vector { x: distance, y: 0, z: 0 }
+    :minus_x => Vector { x: -distance, y: 0, z: 0 }
+    :plus_y => Vector { x: 0, y: distance, z: 0 }
+    :minus_y => Vector { x: 0, y: -distance, z: 0 }
+    :plus_z => Vector { x: 0, y: 0, z: distance }
+    :minus_z => Vector { x: 0, y: 0, z: -distance }
+  }
+}
+
+// What an orientation means: each coordinate is measured along the direction that its axis goes to.
+pub spec fn Orientation.image(self, v: Vector) -> Vector {
+  @x.times(v.x).plus(@y.times(v.y)).plus(@z.times(v.z))
+}

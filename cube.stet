@@ -5,4 +5,6 @@
 
 pub module
 
-part cube/direction, cube/orientation, cube/vector
+import ./gridmotion { OutOfRange }
+
+part cube/cell, cube/direction, cube/motion, cube/orientation, cube/vector

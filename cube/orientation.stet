@@ -106,3 +106,18 @@ fn Orientation.source(self, axis: Axis) -> Direction {
 
   if @z.is_positive { :plus_z } else { :minus_z }
 }
+
+// One coordinate of (x, y, z) after it's turned. It's wide because the lowest Int has no negative.
+fn Orientation.coordinate(self, axis: Axis, x: Int, y: Int, z: Int) -> i128 {
+  claim result == @image(Vector { x, y, z }).along(axis)
+  claim -(1 << 63) <= result <= 1 << 63
+
+  match @source(axis) {
+    :plus_x => x
+    :minus_x => -i128(x)
+    :plus_y => y
+    :minus_y => -i128(y)
+    :plus_z => z
+    :minus_z => -i128(z)
+  }
+}

@@ -8,6 +8,21 @@ pub spec fn Vector.plus(self, other: Vector) -> Vector {
   Vector { x: @x + other.x, y: @y + other.y, z: @z + other.z }
 }
 
+pub spec fn Vector.negated(self) -> Vector { Vector { x: -@x, y: -@y, z: -@z } }
+
+pub spec fn Vector.along(self, axis: Axis) -> Int {
+  match axis {
+    :x => @x
+    :y => @y
+    :z => @z
+  }
+}
+
+// Whether each coordinate fits in an Int.
+pub spec fn Vector.fits(self) -> Bool {
+  -(1 << 63) <= @x < 1 << 63 and -(1 << 63) <= @y < 1 << 63 and -(1 << 63) <= @z < 1 << 63
+}
+
 pub spec fn Vector.cross(self, other: Vector) -> Vector {
   Vector {
     x: @y * other.z - @z * other.y,
@@ -32,3 +47,9 @@ pub spec fn Direction.times(self, distance: Int) -> Vector {
 pub spec fn Orientation.image(self, v: Vector) -> Vector {
   @x.times(v.x).plus(@y.times(v.y)).plus(@z.times(v.z))
 }
+
+// What a motion means: where it takes the center of a cell.
+pub spec fn Motion.image(self, v: Vector) -> Vector { @orientation.image(v).plus(@offset.exact()) }
+
+pub spec fn Cell.exact(self) -> Vector { Vector { x: @x, y: @y, z: @z } }
+pub spec fn Offset.exact(self) -> Vector { Vector { x: @x, y: @y, z: @z } }

@@ -7,4 +7,4 @@ pub module
 
 import ./gridmotion { OutOfRange }
 
-part cube/cell, cube/direction, cube/motion, cube/orientation, cube/vector
+part cube/cell, cube/cuboid, cube/direction, cube/face, cube/motion, cube/orientation, cube/vector

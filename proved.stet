@@ -32,3 +32,58 @@ pub proof fn an_inverse_cancels_out(motion: cube.Motion) {
     motion.then(back) == cube.Motion.identity() and back.then(motion) == cube.Motion.identity()
   }
 }
+
+pub proof fn composing_moves_faces_in_order(
+  first: cube.Motion,
+  next: cube.Motion,
+  face: cube.Face,
+) {
+  claim if first.then(next) returns both
+      and face.moved(first) returns between
+      and between.moved(next) returns end {
+    face.moved(both) == end
+  }
+}
+
+pub proof fn composing_moves_boxes_in_order(
+  first: cube.Motion,
+  next: cube.Motion,
+  box: cube.Cuboid,
+) {
+  claim if first.then(next) returns both
+      and box.moved(first) returns between
+      and between.moved(next) returns end {
+    box.moved(both) == end
+  }
+
+  if box.low.moved(first) returns a and box.high.moved(first) returns b {
+    a_box_follows_its_corners(next, a, b)
+  }
+
+  composing_moves_cells_in_order(first, next, box.low)
+  composing_moves_cells_in_order(first, next, box.high)
+}
+
+proof fn a_box_follows_its_corners(motion: cube.Motion, a: cube.Cell, b: cube.Cell) {
+  claim if cube.Cuboid.between(a, b).moved(motion) returns moved {
+    moved == cube.Cuboid.between(a.moved(motion), b.moved(motion))
+  }
+}
+
+pub proof fn faces_that_touch_still_touch(motion: cube.Motion, face: cube.Face) {
+  claim if face.moved(motion) returns moved
+      and face.opposite() returns other
+      and other.moved(motion) returns moved_other {
+    moved.opposite() == moved_other
+  }
+}
+
+pub proof fn a_box_keeps_its_cells(motion: cube.Motion, box: cube.Cuboid, cell: cube.Cell) {
+  claim if box.moved(motion) returns moved_box {
+    if cell.moved(motion) returns moved {
+      moved_box.has(moved) == box.has(cell)
+    } else {
+      not box.has(cell)
+    }
+  }
+}

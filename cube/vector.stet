@@ -53,3 +53,9 @@ pub spec fn Motion.image(self, v: Vector) -> Vector { @orientation.image(v).plus
 
 pub spec fn Cell.exact(self) -> Vector { Vector { x: @x, y: @y, z: @z } }
 pub spec fn Offset.exact(self) -> Vector { Vector { x: @x, y: @y, z: @z } }
+
+// The low corner that a box has once it's turned.
+pub spec fn Cuboid.low_after(self, orientation: Orientation) -> Vector {
+  (a, b) = (orientation.image(@low.exact()), orientation.image(@high.exact()))
+  Vector { x: min(a.x, b.x), y: min(a.y, b.y), z: min(a.z, b.z) }
+}

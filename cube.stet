@@ -5,6 +5,13 @@
 
 pub module
 
-import ./gridmotion { OutOfRange }
+import ./gridmotion { Fraction, OffGrid, OutOfRange }
 
-part cube/cell, cube/cuboid, cube/direction, cube/face, cube/motion, cube/orientation, cube/vector
+part cube/cell
+part cube/cuboid
+part cube/direction
+part cube/face
+part cube/motion
+part cube/orientation
+part cube/point
+part cube/vector

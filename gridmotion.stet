@@ -9,3 +9,38 @@ pub data OutOfRange {}
 OutOfRange is Shown {
   fn text(self) -> LogLine { "a coordinate or a shift doesn't fit in 64 bits" }
 }
+
+// The motion would leave cells lying across the grid's lines, as a quarter turn about the middle of
+// a cell's edge does.
+pub data OffGrid {}
+
+OffGrid is Shown {
+  fn text(self) -> LogLine { "a motion about that point wouldn't take cells to cells" }
+}
+
+// An exact coordinate that may lie between cells' centers. The centers and axes of a grid's motions
+// need halves, thirds and quarters, so it counts twelfths. Its range has room for all of those.
+pub data Fraction { twelfths: i128 } where -(1 << 80) <= twelfths <= 1 << 80
+Fraction is Ordered
+
+pub type Denominator = Int where it is 1 | 2 | 3 | 4 | 6 | 12
+
+pub fn Fraction.new(numerator: Int, denominator: Denominator = 1) -> Fraction {
+  Fraction { twelfths: i128(numerator) * (12 / denominator) }
+}
+
+// The numerator and the denominator in lowest terms. The denominator is positive.
+pub fn Fraction.reduced(self) -> (i128, Int) {
+  common = Int(@twelfths.floor_mod(12)).gcd(12)
+  (@twelfths / common, 12 / common)
+}
+
+// An approximation, for drawing.
+pub fn Fraction.to_float(self) -> F64 { F64(@twelfths) / 12.0 }
+
+Fraction is Shown {
+  fn text(self) -> Text {
+    (numerator, denominator) = @reduced()
+    if denominator == 1 { "{numerator}" } else { "{numerator}/{denominator}" }
+  }
+}

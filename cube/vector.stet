@@ -8,6 +8,7 @@ pub spec fn Vector.plus(self, other: Vector) -> Vector {
   Vector { x: @x + other.x, y: @y + other.y, z: @z + other.z }
 }
 
+pub spec fn Vector.times(self, n: Int) -> Vector { Vector { x: @x * n, y: @y * n, z: @z * n } }
 pub spec fn Vector.negated(self) -> Vector { Vector { x: -@x, y: -@y, z: -@z } }
 
 pub spec fn Vector.along(self, axis: Axis) -> Int {
@@ -58,4 +59,8 @@ pub spec fn Offset.exact(self) -> Vector { Vector { x: @x, y: @y, z: @z } }
 pub spec fn Cuboid.low_after(self, orientation: Orientation) -> Vector {
   (a, b) = (orientation.image(@low.exact()), orientation.image(@high.exact()))
   Vector { x: min(a.x, b.x), y: min(a.y, b.y), z: min(a.z, b.z) }
+}
+
+pub spec fn Point.twelfths(self) -> Vector {
+  Vector { x: @x.twelfths, y: @y.twelfths, z: @z.twelfths }
 }

@@ -9,6 +9,7 @@ import ./gridmotion { Fraction, OffGrid, OutOfRange }
 
 part cube/cell
 part cube/cuboid
+part cube/description
 part cube/direction
 part cube/face
 part cube/motion

@@ -1,0 +1,133 @@
+import gridmotion { Fraction }
+import gridmotion/cube {
+  Cell, Description, Heading, Line, Motion, Offset, Plane, Point, all_orientations,
+}
+import ./helpers { SmallCell }
+
+// Ordinary geometry in floats, which carries out a description with sines and cosines.
+data Real { x: F64, y: F64, z: F64 }
+
+fn Real.plus(self, b: Real) -> Real { Real { x: @x + b.x, y: @y + b.y, z: @z + b.z } }
+fn Real.times(self, n: F64) -> Real { Real { x: @x * n, y: @y * n, z: @z * n } }
+fn Real.minus(self, b: Real) -> Real { @plus(b.times(-1.0)) }
+fn Real.dot(self, b: Real) -> F64 { @x * b.x + @y * b.y + @z * b.z }
+fn Real.length(self) -> F64 { @dot(self).sqrt() }
+
+fn Real.cross(self, b: Real) -> Real {
+  Real { x: @y * b.z - @z * b.y, y: @z * b.x - @x * b.z, z: @x * b.y - @y * b.x }
+}
+
+fn real(p: Point) -> Real {
+  Real { x: p.x.to_float(), y: p.y.to_float(), z: p.z.to_float() }
+}
+
+fn arrow(h: Heading) -> Real { Real { x: F64(h.x), y: F64(h.y), z: F64(h.z) } }
+
+// Rodrigues' formula.
+fn rotated(p: Real, axis: Line, degrees: Int) -> Real {
+  unit = arrow(axis.heading).times(1.0 / arrow(axis.heading).length())
+  (v, angle) = (p.minus(real(axis.through)), F64(degrees).to_radians())
+  along = unit.times(unit.dot(v) * (1.0 - angle.cos()))
+  real(axis.through).plus(v.times(angle.cos())).plus(unit.cross(v).times(angle.sin())).plus(along)
+}
+
+fn reflected(p: Real, normal: Real, level: F64) -> Real {
+  p.minus(normal.times(2.0 * (normal.dot(p) - level) / normal.dot(normal)))
+}
+
+fn carried_out(description: Description, p: Real) -> Real {
+  match description {
+    :identity => p
+    :shift(by) => p.plus(real(Cell(by.x, by.y, by.z).center()))
+    :rotation(axis, degrees) => rotated(p, axis, degrees)
+    :screw(axis, degrees, slide) => rotated(p, axis, degrees).plus(real(slide))
+    :reflection(mirror) => reflected(p, arrow(mirror.normal), mirror.level.to_float())
+    :glide(mirror, slide) =>
+      reflected(p, arrow(mirror.normal), mirror.level.to_float()).plus(real(slide))
+    :inversion(center) => real(center).times(2.0).minus(p)
+    :rotoreflection(axis, degrees) => {
+      normal = arrow(axis.heading)
+      reflected(rotated(p, axis, degrees), normal, normal.dot(real(axis.through)))
+    }
+  }
+}
+
+// Whether it's the right kind. A glide by nothing would move cells correctly, for example.
+fn is_proper(description: Description) -> Bool {
+  match description {
+    :identity | :reflection(_) | :inversion(_) => true
+    :shift(by) => by != Offset {}
+    :rotation(_, degrees) => degrees is 90 | 120 | 180
+    :screw(axis, degrees, slide) => degrees is 90 | 120 | 180
+      and real(slide).length() > 0.0
+      and real(slide).cross(arrow(axis.heading)).length() == 0.0
+    :glide(mirror, slide) =>
+      real(slide).length() > 0.0 and real(slide).dot(arrow(mirror.normal)) == 0.0
+    :rotoreflection(_, degrees) => degrees is 60 | 90
+  }
+}
+
+// Four cells that aren't in one plane settle a motion.
+const probes = [Cell(0, 0, 0), Cell(1, 0, 0), Cell(0, 1, 0), Cell(0, 0, 1)]
+
+test "every motion with a small offset does what its description says" {
+  for orientation in all_orientations {
+    for n in 0..343 {
+      motion = Motion {
+        orientation,
+        offset: Offset { x: n % 7 - 3, y: n / 7 % 7 - 3, z: n / 49 - 3 },
+      }
+
+      expect is_proper(motion.describe())
+      for cell in probes {
+        described = carried_out(motion.describe(), real(cell.center()))
+        expect described.minus(real(cell.moved(motion).center())).length() < 1e-9
+      }
+    }
+  }
+}
+
+test "the largest offsets are described too" {
+  ends = [Int.min_value(), Int.max_value()]
+  motion = Motion {
+    orientation: each(all_orientations),
+    offset: Offset { x: each(ends), y: each(ends), z: each(ends) },
+  }
+
+  origin = real(Cell(0, 0, 0).center())
+  expected = real(Cell(0, 0, 0).moved(motion).center())
+  expect carried_out(motion.describe(), origin).minus(expected).length() < expected.length() * 1e-14
+}
+
+test "a far center is exact" {
+  far = Motion.flip(:x).then(Motion.shift(Int.max_value(), 0, 0))
+  expect "{far.describe()}" == "reflection in x = 9223372036854775807/2"
+}
+
+test "each kind is put in words" {
+  corner = Motion.turn(:x).then(Motion.turn(:z))
+  cases = [
+    (Motion.turn(:x, 4), "identity"),
+    (Motion.shift(1, -2, 0), "shift by (1, -2, 0)"),
+    (
+      Motion.turn(:z, -1).then(Motion.shift(0, 1, 0)),
+      "rotation by 90 degrees about the line through (1/2, 1/2, 0) along (0, 0, -1)",
+    ),
+    (
+      corner.then(Motion.shift(1, 0, 0)),
+      "screw by 120 degrees about the line through (1/3, 0, -1/3) along (1, 1, 1), sliding by (1/3, 1/3, 1/3)",
+    ),
+    (Motion.flip(:y).then(Motion.shift(0, 3, 0)), "reflection in y = 3/2"),
+    (
+      Motion.flip(:y).then(Motion.turn(:z)).then(Motion.shift(1, 0, 0)),
+      "glide in x - y = 1/2, sliding by (1/2, 1/2, 0)",
+    ),
+    (Motion.turn(:z, 2).then(Motion.flip(:z)), "inversion through (0, 0, 0)"),
+    (
+      Motion.turn(:z).then(Motion.flip(:z)),
+      "rotoreflection by 90 degrees about the line through (0, 0, 0) along (0, 0, 1)",
+    ),
+  ]
+
+  for (motion, words) in cases { expect "{motion.describe()}" == words }
+}

@@ -5,14 +5,16 @@
 
 pub module
 
-import ./gridmotion { Fraction, OffGrid, OutOfRange }
+import ./gridmotion { Fraction, NoCells, OffGrid, OutOfRange }
 
 part cube/cell
 part cube/cuboid
 part cube/description
 part cube/direction
 part cube/face
+part cube/lemmas
 part cube/motion
 part cube/orientation
 part cube/point
+part cube/shape
 part cube/vector

@@ -18,6 +18,13 @@ OffGrid is Shown {
   fn text(self) -> LogLine { "a motion about that point wouldn't take cells to cells" }
 }
 
+// A shape needs a cell. One without any would have no bounds, and every shift as a symmetry.
+pub data NoCells {}
+
+NoCells is Shown {
+  fn text(self) -> LogLine { "a shape needs at least one cell" }
+}
+
 // An exact coordinate that may lie between cells' centers. The centers and axes of a grid's motions
 // need halves, thirds and quarters, so it counts twelfths. Its range has room for all of those.
 pub data Fraction { twelfths: i128 } where -(1 << 80) <= twelfths <= 1 << 80

@@ -4,6 +4,8 @@ part of cube
 pub data Cuboid { low: Cell, high: Cell }
   where low.x <= high.x and low.y <= high.y and low.z <= high.z
 
+Cuboid is Ordered
+
 // The box that has these two cells as opposite corners, in either order.
 pub fn Cuboid.between(a: Cell, b: Cell) -> Cuboid {
   Cuboid {

@@ -11,6 +11,12 @@ pub spec fn Vector.plus(self, other: Vector) -> Vector {
 pub spec fn Vector.times(self, n: Int) -> Vector { Vector { x: @x * n, y: @y * n, z: @z * n } }
 pub spec fn Vector.negated(self) -> Vector { Vector { x: -@x, y: -@y, z: -@z } }
 
+pub spec fn Vector.minus(self, other: Vector) -> Vector { @plus(other.negated()) }
+
+pub spec fn Vector.magnitudes(self) -> Vector {
+  Vector { x: max(@x, -@x), y: max(@y, -@y), z: max(@z, -@z) }
+}
+
 pub spec fn Vector.along(self, axis: Axis) -> Int {
   match axis {
     :x => @x
@@ -63,4 +69,59 @@ pub spec fn Cuboid.low_after(self, orientation: Orientation) -> Vector {
 
 pub spec fn Point.twelfths(self) -> Vector {
   Vector { x: @x.twelfths, y: @y.twelfths, z: @z.twelfths }
+}
+
+// How far it is from a box's low corner to its high one.
+pub spec fn Cuboid.span(self) -> Vector { @high.exact().minus(@low.exact()) }
+
+// Whether a cell is level with one side of the box.
+pub spec fn Cuboid.is_touched(self, side: Direction, cell: Cell) -> Bool {
+  corner = if side.is_positive { @high } else { @low }
+  cell.exact().along(side.axis) == corner.exact().along(side.axis)
+}
+
+// Whether this is the smallest box that has all the cells.
+pub spec fn Cuboid.is_tight_around(self, cells: [Cell]) -> Bool {
+  (every cell in cells { @has(cell) }) and every side: Direction {
+    any cell in cells { @is_touched(side, cell) }
+  }
+}
+
+pub spec fn is_ascending(cells: [Cell]) -> Bool {
+  every j in 0..cells.size {
+    every i in 0..j { cells[i] < cells[j] }
+  }
+}
+
+// A motion whose shift has no limit, so that it can join any two places.
+pub spec data Move { orientation: Orientation, shift: Vector }
+
+pub spec fn Motion.exact(self) -> Move {
+  Move { orientation: @orientation, shift: @offset.exact() }
+}
+
+pub spec fn Move.image(self, v: Vector) -> Vector { @orientation.image(v).plus(@shift) }
+
+pub spec fn Move.placing(orientation: Orientation, box: Cuboid, low: Vector) -> Move {
+  Move { orientation, shift: low.minus(box.low_after(orientation)) }
+}
+
+pub spec fn Move.takes(self, from: Cell, to: Cell) -> Bool {
+  opaque
+  @image(from.exact()) == to.exact()
+}
+
+// Whether every cell lands on a target, and every target is landed on.
+pub spec fn Move.carries(self, cells: [Cell], targets: [Cell]) -> Bool {
+  (every cell in cells {
+    any target in targets { @takes(cell, target) }
+  })
+    and every target in targets {
+      any cell in cells { @takes(cell, target) }
+    }
+}
+
+pub spec fn Move.takes_box(self, from: Cuboid, to: Cuboid) -> Bool {
+  to.low.exact() == from.low_after(@orientation).plus(@shift)
+    and to.span() == @orientation.image(from.span()).magnitudes()
 }

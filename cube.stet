@@ -7,6 +7,8 @@ pub module
 
 import ./gridmotion { Fraction, NoCells, OffGrid, OutOfRange }
 
+part cube/allowed
+part cube/canonical
 part cube/cell
 part cube/cuboid
 part cube/description

@@ -87,3 +87,30 @@ pub proof fn a_box_keeps_its_cells(motion: cube.Motion, box: cube.Cuboid, cell: 
     }
   }
 }
+
+pub proof fn an_allowed_motion_keeps_the_form(
+  allowed: cube.Allowed,
+  motion: cube.Motion,
+  shape: cube.Shape,
+) {
+  require allowed.permits(motion.orientation)
+  claim if shape.moved(motion) returns moved {
+    moved.canonical(allowed) == shape.canonical(allowed)
+  }
+
+  if shape.moved(motion) returns moved {
+    cube.canonical_forms_match_exactly_when_related(allowed, shape, moved)
+  }
+}
+
+// The harm to rule out: a left-handed piece is taken for a right-handed one.
+pub proof fn nothing_is_flipped_without_leave(allowed: cube.Allowed, a: cube.Shape, b: cube.Shape) {
+  require allowed is :shifts | :upright_turns(_) | :turns
+  claim if a.canonical(allowed) == b.canonical(allowed) {
+    any move: cube.Move {
+      not move.orientation.is_flipped() and move.carries(a.cells, b.cells)
+    }
+  }
+
+  cube.canonical_forms_match_exactly_when_related(allowed, a, b)
+}

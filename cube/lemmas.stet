@@ -53,3 +53,230 @@ proof fn keeps_cells_apart(move: Move, a: Cell, a_target: Cell, b: Cell, b_targe
   require move.takes(a, a_target), move.takes(b, b_target)
   claim (a == b) == (a_target == b_target)
 }
+
+spec fn Move.then(self, next: Move) -> Move {
+  Move { orientation: @orientation.then(next.orientation), shift: next.image(@shift) }
+}
+
+spec fn Move.inverse(self) -> Move {
+  Move {
+    orientation: @orientation.inverse(),
+    shift: @orientation.inverse().image(@shift).negated(),
+  }
+}
+
+proof fn steps_add_up(first: Move, next: Move, a: Cell, b: Cell, c: Cell) {
+  require first.takes(a, b), next.takes(b, c)
+  claim first.then(next).takes(a, c)
+
+  prove next.image(first.image(a.exact())) == c.exact()
+
+  turning_keeps_sums(next.orientation, first.orientation.image(a.exact()), first.shift)
+  prove first.then(next).orientation.image(a.exact())
+    == next.orientation.image(first.orientation.image(a.exact()))
+}
+
+proof fn turning_keeps_sums(orientation: Orientation, a: Vector, b: Vector) {
+  claim orientation.image(a.plus(b)) == orientation.image(a).plus(orientation.image(b))
+}
+
+proof fn a_step_goes_back(move: Move, a: Cell, b: Cell) {
+  claim move.inverse().takes(b, a) == move.takes(a, b)
+}
+
+proof fn carrying_adds_up(first: Move, next: Move, a: [Cell], b: [Cell], c: [Cell]) {
+  require first.carries(a, b), next.carries(b, c)
+  claim first.then(next).carries(a, c)
+
+  prove every x in a {
+    every y in b {
+      every z in c {
+        if first.takes(x, y) and next.takes(y, z) { first.then(next).takes(x, z) }
+      }
+    }
+  } by {
+    steps_add_up(first, next, x, y, z)
+  }
+}
+
+proof fn carrying_goes_back(move: Move, a: [Cell], b: [Cell]) {
+  require move.carries(a, b)
+  claim move.inverse().carries(b, a)
+
+  prove every x in a {
+    every y in b { move.inverse().takes(y, x) == move.takes(x, y) }
+  } by {
+    a_step_goes_back(move, x, y)
+  }
+}
+
+proof fn allowed_is_a_group(allowed: Allowed, a: Orientation, b: Orientation) {
+  require allowed.permits(a), allowed.permits(b)
+  claim allowed.permits(a.then(b)) and allowed.permits(a.inverse())
+}
+
+proof fn relating_goes_back(allowed: Allowed, a: Shape, b: Shape) {
+  require allowed.relates(a, b)
+  claim allowed.relates(b, a)
+
+  prove every move: Move {
+    if allowed.permits(move.orientation) and move.carries(a.cells, b.cells) {
+      allowed.relates(b, a)
+    }
+  } by {
+    carrying_goes_back(move, a.cells, b.cells)
+    allowed_is_a_group(allowed, move.orientation, move.orientation)
+    relates_by(allowed, move.inverse(), b, a)
+  }
+}
+
+proof fn relating_adds_up(allowed: Allowed, a: Shape, b: Shape, c: Shape) {
+  require allowed.relates(a, b), allowed.relates(b, c)
+  claim allowed.relates(a, c)
+
+  prove every first: Move {
+    every next: Move {
+      if allowed.permits(first.orientation)
+          and first.carries(a.cells, b.cells)
+          and allowed.permits(next.orientation)
+          and next.carries(b.cells, c.cells) {
+        allowed.relates(a, c)
+      }
+    }
+  } by {
+    carrying_adds_up(first, next, a.cells, b.cells, c.cells)
+    allowed_is_a_group(allowed, first.orientation, next.orientation)
+    relates_by(allowed, first.then(next), a, c)
+  }
+}
+
+proof fn relates_by(allowed: Allowed, move: Move, a: Shape, b: Shape) {
+  require allowed.permits(move.orientation), move.carries(a.cells, b.cells)
+  claim allowed.relates(a, b)
+}
+
+// A move that carries one shape onto another also takes the one's bounds to the other's.
+proof fn carrying_takes_bounds(move: Move, a: Shape, b: Shape) {
+  require move.carries(a.cells, b.cells)
+  claim move.takes_box(a.bounds, b.bounds)
+
+  prove every side: Direction {
+    b.bounds.level(side)
+      == a.bounds.level(move.orientation.inverse().apply(side)) + move.shift.toward(side)
+  } by {
+    reaches_as_far(move, a, b, side)
+  }
+
+  levels_settle_a_box(move, a.bounds, b.bounds)
+}
+
+spec fn Vector.toward(self, side: Direction) -> Int {
+  if side.is_positive { @along(side.axis) } else { -@along(side.axis) }
+}
+
+// How far a box reaches in a direction.
+spec fn Cuboid.level(self, side: Direction) -> Int {
+  (if side.is_positive { @high } else { @low }).exact().toward(side)
+}
+
+proof fn reaches_as_far(move: Move, a: Shape, b: Shape, side: Direction) {
+  require move.carries(a.cells, b.cells)
+
+  spec from = move.orientation.inverse().apply(side)
+  claim b.bounds.level(side) == a.bounds.level(from) + move.shift.toward(side)
+
+  prove every cell in a.cells {
+    every target in b.cells {
+      if move.takes(cell, target) {
+        target.exact().toward(side) == cell.exact().toward(from) + move.shift.toward(side)
+      }
+    }
+  } by {
+    moves_as_far(move, cell, target, side)
+  }
+
+  level_is_furthest(a, from)
+  level_is_furthest(b, side)
+}
+
+proof fn moves_as_far(move: Move, cell: Cell, target: Cell, side: Direction) {
+  require move.takes(cell, target)
+  claim target.exact().toward(side)
+    == cell.exact().toward(move.orientation.inverse().apply(side)) + move.shift.toward(side)
+}
+
+proof fn level_is_furthest(shape: Shape, side: Direction) {
+  claim every cell in shape.cells { cell.exact().toward(side) <= shape.bounds.level(side) }
+  claim any cell in shape.cells { cell.exact().toward(side) == shape.bounds.level(side) }
+
+  prove any cell in shape.cells { shape.bounds.is_touched(side, cell) }
+}
+
+proof fn levels_settle_a_box(move: Move, a: Cuboid, b: Cuboid) {
+  require every side: Direction {
+    b.level(side) == a.level(move.orientation.inverse().apply(side)) + move.shift.toward(side)
+  }
+
+  claim move.takes_box(a, b)
+
+  back = move.orientation.inverse()
+  prove b.level(:plus_x) == a.level(back.apply(:plus_x)) + move.shift.toward(:plus_x)
+  prove b.level(:plus_y) == a.level(back.apply(:plus_y)) + move.shift.toward(:plus_y)
+  prove b.level(:plus_z) == a.level(back.apply(:plus_z)) + move.shift.toward(:plus_z)
+  prove b.level(:minus_x) == a.level(back.apply(:minus_x)) + move.shift.toward(:minus_x)
+  prove b.level(:minus_y) == a.level(back.apply(:minus_y)) + move.shift.toward(:minus_y)
+  prove b.level(:minus_z) == a.level(back.apply(:minus_z)) + move.shift.toward(:minus_z)
+}
+
+// A move makes only one shape of another.
+proof fn a_move_has_one_result(move: Move, shape: Shape, a: Shape, b: Shape) {
+  require move.carries(shape.cells, a.cells), move.carries(shape.cells, b.cells)
+  claim a == b
+
+  carrying_takes_bounds(move, shape, a)
+  carrying_takes_bounds(move, shape, b)
+  prove every cell in shape.cells {
+    every x in a.cells {
+      every y in b.cells {
+        if move.takes(cell, x) and move.takes(cell, y) { x == y }
+      }
+    }
+  } by {
+    keeps_cells_apart(move, cell, x, cell, y)
+  }
+
+  prove every x in a.cells { b.cells.has(x) }
+  prove every y in b.cells { a.cells.has(y) }
+  same_members_sorted(a.cells, b.cells, (x, y) => x < y)
+}
+
+proof fn is_oriented_by(move: Move, shape: Shape, other: Shape) {
+  require move.carries(shape.cells, other.cells), other.is_at_origin()
+  claim other == shape.oriented(move.orientation)
+
+  carrying_takes_bounds(move, shape, other)
+  a_move_has_one_result(move, shape, other, shape.oriented(move.orientation))
+}
+
+proof fn is_least_of_its_kind(shape: Shape, allowed: Allowed, best: Shape, other: Shape) {
+  require other.is_at_origin(), allowed.relates(shape, other)
+  require every orientation: Orientation {
+    if allowed.permits(orientation) { best <= shape.oriented(orientation) }
+  }
+
+  claim best <= other
+
+  prove every move: Move {
+    if allowed.permits(move.orientation) and move.carries(shape.cells, other.cells) {
+      best <= other
+    }
+  } by {
+    is_oriented_by(move, shape, other)
+  }
+}
+
+proof fn shapes_are_in_one_order(a: Shape, b: Shape, c: Shape) {
+  claim if a <= b and b <= c { a <= c }
+  claim (a < b) == not (b <= a)
+  claim if a <= b and b <= a { a == b }
+}

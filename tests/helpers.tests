@@ -1,4 +1,4 @@
-import gridmotion/cube { Cell, Motion, Offset, Orientation, Shape }
+import gridmotion/cube { Allowed, Axis, Cell, Motion, Offset, Orientation, Shape }
 
 // Coordinates that are small enough that nothing overflows, and cells often meet.
 pub type Small = Int where -4 <= it <= 4
@@ -21,3 +21,42 @@ pub fn TinyShape.cells(self) -> List<Cell> {
 }
 
 pub fn TinyShape.shape(self) -> Shape { Shape(@cells()) }
+
+// Every allowed motion that carries one set of cells onto another, found by trying each way to turn
+// and each place for the first cell to land. It uses nothing of the package's code for shapes.
+pub fn motions_between(from: [Cell], to: [Cell], allowed: Allowed) -> Set<Motion> {
+  var found = Set<Motion>()
+  targets = Set.of(to)
+  for turn in generated_by(basic_moves(allowed)) {
+    start = from[0].moved(turn)
+    for end in targets {
+      motion = turn.then(Motion.shift(end.x - start.x, end.y - start.y, end.z - start.z))
+      if from.all(cell => targets.has(cell.moved(motion))) and Set.of(from).size == targets.size {
+        found.add(motion)
+      }
+    }
+  }
+
+  found
+}
+
+fn basic_moves(allowed: Allowed) -> List<Motion> {
+  match allowed {
+    :shifts => []
+    :upright_turns(up) => [Motion.turn(up)]
+    :upright_turns_and_flips(up) => [Motion.turn(up), Motion.flip(if up == :x { :y } else { :x })]
+    :turns => [Motion.turn(:x), Motion.turn(:y)]
+    :turns_and_flips => [Motion.turn(:x), Motion.turn(:y), Motion.flip(:x)]
+  }
+}
+
+// All that some sequence of these moves can do.
+fn generated_by(moves: [Motion]) -> List<Motion> {
+  var reached: List<Motion> = [Motion.identity()], at = 0
+  while at < reached.size {
+    for move in moves { reached.push_unique(reached[at].then(move)) }
+    at += 1
+  }
+
+  reached
+}

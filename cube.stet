@@ -19,4 +19,5 @@ part cube/motion
 part cube/orientation
 part cube/point
 part cube/shape
+part cube/symmetry
 part cube/vector

@@ -22,8 +22,11 @@ pub fn Allowed.permits(self, orientation: Orientation) -> Bool {
 // The 1, 4, 8, 24 or 48 orientations that it permits. The identity is first.
 pub fn Allowed.orientations(self) -> List<Orientation> {
   claim every orientation: Orientation { result.has(orientation) == @permits(orientation) }
-  claim result.size > 0 and result[0] == Orientation.identity()
+  claim result.size > 0
+    and result[0] == Orientation.identity()
+    and result.all_distinct(each => each)
 
+  proof filtering_adds_no_repeats(self, all_orientations)
   all_orientations.filter(orientation => @permits(orientation))
 }
 

@@ -280,3 +280,27 @@ proof fn shapes_are_in_one_order(a: Shape, b: Shape, c: Shape) {
   claim (a < b) == not (b <= a)
   claim if a <= b and b <= a { a == b }
 }
+
+proof fn is_among_orientations(shape: Shape, allowed: Allowed, found: [Shape], other: Shape) {
+  require other.is_at_origin(), allowed.relates(shape, other)
+  require every orientation: Orientation {
+    if allowed.permits(orientation) { found.has(shape.oriented(orientation)) }
+  }
+
+  claim found.has(other)
+
+  prove every move: Move {
+    if allowed.permits(move.orientation) and move.carries(shape.cells, other.cells) {
+      found.has(other)
+    }
+  } by {
+    is_oriented_by(move, shape, other)
+  }
+}
+
+proof fn filtering_adds_no_repeats(allowed: Allowed, all: [Orientation]) {
+  require all.all_distinct(each => each)
+  claim all.filter(orientation => allowed.permits(orientation)).all_distinct(each => each)
+
+  if all.size > 0 { filtering_adds_no_repeats(allowed, all[..all.size - 1]) }
+}

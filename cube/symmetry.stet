@@ -1,0 +1,117 @@
+part of cube
+
+// Each different way that the shape can lie, at the origin. The first is the way it lies now.
+pub fn Shape.orientations(self, allowed: Allowed) -> List<Shape> {
+  claim every shape in result { shape.is_at_origin() and allowed.relates(self, shape) }
+  claim every other: Shape {
+    if other.is_at_origin() and allowed.relates(self, other) { result.has(other) }
+  } by {
+    is_among_orientations(self, allowed, result, other)
+  }
+
+  claim result.all_distinct(each => each)
+
+  var found = List<Shape>()
+  orientations = allowed.orientations()
+  for at, orientation in orientations {
+    invariant every shape in found { shape.is_at_origin() and allowed.relates(self, shape) }
+    invariant every done in orientations[..at] { found.has(@oriented(done)) }
+    invariant found.all_distinct(each => each)
+
+    found.push_unique(@oriented(orientation))
+  }
+
+  found
+}
+
+// Every allowed motion that carries the shape onto itself where it stands. The identity is first.
+pub fn Shape.symmetries(self, allowed: Allowed) -> List<Motion> fails OutOfRange {
+  claim if succeeds {
+    every motion in result {
+      allowed.permits(motion.orientation) and motion.exact().carries(@cells, @cells)
+    }
+  }
+
+  claim if succeeds {
+    every motion: Motion {
+      if allowed.permits(motion.orientation) and motion.exact().carries(@cells, @cells) {
+        result.has(motion)
+      }
+    }
+  }
+
+  claim if succeeds { result.all_distinct(each => each) }
+  claim if fails {
+    any move: Move {
+      allowed.permits(move.orientation) and move.carries(@cells, @cells) and not move.shift.fits()
+    }
+  }
+
+  var found = List<Motion>()
+  orientations = allowed.orientations()
+  for at, orientation in orientations {
+    invariant every motion in found {
+      orientations[..at].has(motion.orientation) and motion.exact().carries(@cells, @cells)
+    }
+
+    invariant every motion: Motion {
+      if orientations[..at].has(motion.orientation) and motion.exact().carries(@cells, @cells) {
+        found.has(motion)
+      }
+    }
+
+    invariant found.all_distinct(each => each)
+
+    if @landing_on(self, orientation) is some(motion) { found.push(motion) }
+  }
+
+  found
+}
+
+// An allowed motion that carries this shape onto the target, or none if there isn't one. It's a
+// plain shift if that will do.
+pub fn Shape.motion_onto(self, target: Shape, allowed: Allowed) -> Motion? fails OutOfRange {
+  claim if succeeds { (result is not none) == allowed.relates(self, target) }
+  claim if succeeds and result is some(motion) {
+    allowed.permits(motion.orientation) and motion.exact().carries(@cells, target.cells)
+  }
+
+  claim if fails {
+    any move: Move {
+      allowed.permits(move.orientation)
+        and move.carries(@cells, target.cells)
+        and not move.shift.fits()
+    }
+  }
+
+  orientations = allowed.orientations()
+  for at, orientation in orientations {
+    invariant every move: Move {
+      if orientations[..at].has(move.orientation) { not move.carries(@cells, target.cells) }
+    }
+
+    if @landing_on(target, orientation) is some(motion) { return motion }
+  }
+
+  none
+}
+
+// The motion with this orientation that carries the shape onto the target. There's at most one.
+fn Shape.landing_on(self, target: Shape, orientation: Orientation) -> Motion? fails OutOfRange {
+  spec only = Move.placing(orientation, @bounds, target.bounds.low.exact())
+  claim fails == (only.carries(@cells, target.cells) and not only.shift.fits())
+  claim if succeeds { (result is not none) == only.carries(@cells, target.cells) }
+  claim if succeeds and result is some(motion) { motion.exact() == only }
+  claim every move: Move {
+    if move.orientation == orientation and move.carries(@cells, target.cells) { move == only }
+  } by {
+    carrying_takes_bounds(move, self, target)
+  }
+
+  proof if only.carries(@cells, target.cells) { carrying_takes_bounds(only, self, target) }
+  if @bounds_when(orientation) != target.bounds_when(Orientation.identity()) { return none }
+  landed = @refilled(orientation, target.bounds)
+  proof if only.carries(@cells, target.cells) { a_move_has_one_result(only, self, landed, target) }
+  if landed != target { return none }
+  orientation.placing(@bounds, target.bounds.low)
+}

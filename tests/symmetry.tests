@@ -1,0 +1,73 @@
+import gridmotion { OutOfRange }
+import gridmotion/cube { Allowed, Cell, Motion, Orientation, Shape }
+import ./helpers { SmallMotion, TinyShape, motions_between }
+
+test "the symmetries are those that a search finds" (
+  tiny: TinyShape,
+  small: SmallMotion,
+  allowed: Allowed,
+) {
+  shape = tiny.shape().moved(small.motion())
+  symmetries = shape.symmetries(allowed)
+  expect Set.of(symmetries) == motions_between(shape.cells, shape.cells, allowed)
+  expect symmetries[0] == Motion.identity()
+}
+
+test "orientations times symmetries is the size of the group" (tiny: TinyShape, allowed: Allowed) {
+  shape = tiny.shape()
+  orientations = shape.orientations(allowed)
+  expect orientations.size * shape.symmetries(allowed).size == allowed.orientations().size
+  expect orientations[0] == shape.oriented(Orientation.identity())
+  expect orientations.min() == shape.canonical(allowed)
+}
+
+test "a motion onto a target is found exactly when a search finds one" (
+  tiny: TinyShape,
+  small: SmallMotion,
+  allowed: Allowed,
+) {
+  target = tiny.shape().moved(small.motion())
+  searched = motions_between(tiny.cells(), target.cells, allowed)
+  if tiny.shape().motion_onto(target, allowed) is some(motion) {
+    expect searched.has(motion)
+  } else {
+    expect searched.is_empty()
+  }
+}
+
+test "a shift is preferred to a turn" {
+  domino = Shape([Cell(0, 0, 0), Cell(1, 0, 0)])
+  expect domino.motion_onto(domino.moved(Motion.turn(:z, 2)), :turns) == Motion.shift(-1, 0, 0)
+}
+
+test "a cube's 48 symmetries are of the kinds that the textbooks list" {
+  var kinds = Map<Text, Int>()
+  for motion in Shape([Cell(3, -1, 8)]).symmetries(:turns_and_flips) {
+    kinds.increment(match motion.describe() {
+      :identity => "identity"
+      :rotation(_, degrees) => "rotation {degrees}"
+      :reflection(_) => "reflection"
+      :inversion(_) => "inversion"
+      :rotoreflection(_, degrees) => "rotoreflection {degrees}"
+      :shift(_) | :screw(_, _, _) | :glide(_, _) => "slides away"
+    })
+  }
+
+  expect kinds == Map.of_pairs([
+    ("identity", 1),
+    ("rotation 90", 6),
+    ("rotation 120", 8),
+    ("rotation 180", 9),
+    ("reflection", 9),
+    ("inversion", 1),
+    ("rotoreflection 60", 8),
+    ("rotoreflection 90", 6),
+  ])
+}
+
+test "a motion whose shift doesn't fit is refused" {
+  (first, last) = (Shape([Cell(Int.min_value(), 0, 0)]), Shape([Cell(Int.max_value(), 0, 0)]))
+  expect last.symmetries(:turns) fails OutOfRange {}
+  expect first.motion_onto(last, :shifts) fails OutOfRange {}
+  expect first.canonical(:shifts) == last.canonical(:shifts)
+}

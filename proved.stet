@@ -1,5 +1,6 @@
 // Laws that compare several calls. This file is only here for its proofs.
 import ./cube
+import ./square
 
 pub proof fn composing_moves_cells_in_order(
   first: cube.Motion,
@@ -113,4 +114,71 @@ pub proof fn nothing_is_flipped_without_leave(allowed: cube.Allowed, a: cube.Sha
   }
 
   cube.canonical_forms_match_exactly_when_related(allowed, a, b)
+}
+
+// The same laws on the square grid.
+
+pub proof fn flat_composing_moves_things_in_order(
+  first: square.Motion,
+  next: square.Motion,
+  face: square.Face,
+  box: square.Rect,
+) {
+  claim if first.then(next) returns both
+      and face.cell.moved(first) returns between
+      and between.moved(next) returns end {
+    face.cell.moved(both) == end
+  }
+
+  claim if first.then(next) returns both {
+    face.side.moved(both) == face.side.moved(first).moved(next)
+  }
+
+  claim if first.then(next) returns both
+      and face.moved(first) returns between
+      and between.moved(next) returns end {
+    face.moved(both) == end
+  }
+
+  claim if first.then(next) returns both
+      and box.moved(first) returns between
+      and between.moved(next) returns end {
+    box.moved(both) == end
+  }
+
+  composing_moves_cells_in_order(first.solid(), next.solid(), face.cell.solid())
+  composing_moves_directions_in_order(first.solid(), next.solid(), face.side.solid())
+  composing_moves_boxes_in_order(first.solid(), next.solid(), box.solid())
+}
+
+pub proof fn a_flat_inverse_cancels_out(motion: square.Motion) {
+  claim if motion.inverse() returns back {
+    motion.then(back) == square.Motion.identity() and back.then(motion) == square.Motion.identity()
+  }
+
+  an_inverse_cancels_out(motion.solid())
+}
+
+pub proof fn flat_faces_that_touch_still_touch(motion: square.Motion, face: square.Face) {
+  claim if face.moved(motion) returns moved
+      and face.opposite() returns other
+      and other.moved(motion) returns moved_other {
+    moved.opposite() == moved_other
+  }
+}
+
+pub proof fn a_flat_box_keeps_its_cells(
+  motion: square.Motion,
+  box: square.Rect,
+  cell: square.Cell,
+) {
+  claim if box.moved(motion) returns moved_box {
+    if cell.moved(motion) returns moved {
+      moved_box.has(moved) == box.has(cell)
+    } else {
+      not box.has(cell)
+    }
+  }
+
+  a_box_keeps_its_cells(motion.solid(), box.solid(), cell.solid())
 }

@@ -1,0 +1,15 @@
+// Rigid motions of the square grid.
+//
+// A positive quarter turn takes +x to +y. That's counterclockwise if y goes up, and clockwise on a
+// screen where y goes down.
+//
+// The square grid is the layer z = 0 of the cubic one, which does the work. Each `solid` method
+// gives a value's counterpart there.
+
+pub module
+
+import ./cube
+import ./gridmotion { Fraction, OffGrid, OutOfRange }
+
+part square/grid
+part square/motion

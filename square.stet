@@ -11,5 +11,6 @@ pub module
 import ./cube
 import ./gridmotion { Fraction, OffGrid, OutOfRange }
 
+part square/description
 part square/grid
 part square/motion

@@ -182,3 +182,19 @@ pub proof fn a_flat_box_keeps_its_cells(
 
   a_box_keeps_its_cells(motion.solid(), box.solid(), cell.solid())
 }
+
+// The motion that joins two flat shapes is flat too: it keeps +z, and flips only with leave.
+pub proof fn flat_forms_match_exactly_when_related(
+  allowed: square.Allowed,
+  a: square.Shape,
+  b: square.Shape,
+) {
+  claim (a.canonical(allowed) == b.canonical(allowed)) == any move: cube.Move {
+    move.orientation.z == :plus_z
+      and (allowed == :turns_and_flips or not move.orientation.is_flipped())
+      and (allowed != :shifts or move.orientation == cube.Orientation.identity())
+      and move.carries(a.solid().cells, b.solid().cells)
+  }
+
+  cube.canonical_forms_match_exactly_when_related(allowed.solid(), a.solid(), b.solid())
+}

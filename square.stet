@@ -9,8 +9,9 @@
 pub module
 
 import ./cube
-import ./gridmotion { Fraction, OffGrid, OutOfRange }
+import ./gridmotion { Fraction, NoCells, OffGrid, OutOfRange }
 
 part square/description
 part square/grid
 part square/motion
+part square/shape

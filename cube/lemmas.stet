@@ -156,7 +156,7 @@ proof fn relates_by(allowed: Allowed, move: Move, a: Shape, b: Shape) {
 }
 
 // A move that carries one shape onto another also takes the one's bounds to the other's.
-proof fn carrying_takes_bounds(move: Move, a: Shape, b: Shape) {
+internal proof fn carrying_takes_bounds(move: Move, a: Shape, b: Shape) {
   require move.carries(a.cells, b.cells)
   claim move.takes_box(a.bounds, b.bounds)
 

@@ -62,6 +62,7 @@ fn Cuboid.around(cells: [Cell]) -> Cuboid? {
 
 pub fn Shape.moved(self, motion: Motion) -> Shape fails OutOfRange {
   claim succeeds == (@bounds.moved(motion) succeeds)
+  claim if succeeds { result.bounds == @bounds.moved(motion) }
   claim if succeeds { motion.exact().carries(@cells, result.cells) }
 
   @refilled(motion.orientation, @bounds.moved(motion))

@@ -5,6 +5,8 @@
 
 pub module
 
+must not panic
+
 import ./gridmotion { Fraction, NoCells, OffGrid, OutOfRange }
 
 part cube/allowed

@@ -3,6 +3,8 @@
 
 pub module
 
+must not panic
+
 // The exact answer has a coordinate or a shift that doesn't fit in an Int.
 pub data OutOfRange {}
 

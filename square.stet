@@ -8,6 +8,8 @@
 
 pub module
 
+must only panic explicitly
+
 import ./cube
 import ./gridmotion { Fraction, NoCells, OffGrid, OutOfRange }
 

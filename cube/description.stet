@@ -33,6 +33,8 @@ pub fn Motion.describe(self) -> Description {
 }
 
 fn Motion.describe_unflipped(self) -> Description {
+  proved require not @is_flipped()
+
   Spin { heading, degrees } = @orientation.spin() else {
     return if @offset == Offset {} { :identity } else { :shift(@offset) }
   }
@@ -53,6 +55,8 @@ fn Motion.describe_unflipped(self) -> Description {
 
 // A flipped orientation is a turn followed by an inversion, which reverses all three axes.
 fn Motion.describe_flipped(self) -> Description {
+  proved require @is_flipped()
+
   inversion = Orientation { x: :minus_x, y: :minus_y, z: :minus_z }
   offset = Twelfths.of(@offset)
   Spin { heading, degrees } =
@@ -75,6 +79,8 @@ data Spin { heading: Heading, degrees: Int }
 
 // The axis and the angle of an orientation that isn't flipped, or none for the identity.
 fn Orientation.spin(self) -> Spin? {
+  proved require not @is_flipped()
+
   // x, y and z are the columns of its matrix.
   (x, y, z) = (@x.heading(), @y.heading(), @z.heading())
   trace = x.x + y.y + z.z
@@ -105,7 +111,7 @@ fn Direction.heading(self) -> Heading {
   }
 }
 
-fn Heading.toward(x: Int, y: Int, z: Int) -> Heading {
+inline fn Heading.toward(x: Int, y: Int, z: Int) -> Heading {
   Heading { x: x.sign(), y: y.sign(), z: z.sign() }
 }
 
@@ -127,26 +133,27 @@ fn Heading.part_along(self, offset: Offset) -> Twelfths {
   Twelfths { x: @x * steps, y: @y * steps, z: @z * steps }
 }
 
-// A vector in twelfths of a cell, which makes each division in this file exact.
+// A vector in twelfths of a cell, which makes each division in this file exact. Its methods are
+// inline so that each use is proved not to overflow from what's known there.
 data Twelfths { x: i128 = 0, y: i128 = 0, z: i128 = 0 }
 
 fn Twelfths.of(offset: Offset) -> Twelfths {
   Twelfths { x: i128(offset.x) * 12, y: i128(offset.y) * 12, z: i128(offset.z) * 12 }
 }
 
-fn Twelfths.plus(self, other: Twelfths) -> Twelfths {
+inline fn Twelfths.plus(self, other: Twelfths) -> Twelfths {
   Twelfths { x: @x + other.x, y: @y + other.y, z: @z + other.z }
 }
 
-fn Twelfths.minus(self, other: Twelfths) -> Twelfths {
+inline fn Twelfths.minus(self, other: Twelfths) -> Twelfths {
   Twelfths { x: @x - other.x, y: @y - other.y, z: @z - other.z }
 }
 
-fn Twelfths.over(self, divisor: Int) -> Twelfths {
+inline fn Twelfths.over(self, divisor: Int) -> Twelfths {
   Twelfths { x: @x / divisor, y: @y / divisor, z: @z / divisor }
 }
 
-fn Twelfths.point(self) -> Point {
+inline fn Twelfths.point(self) -> Point {
   Point { x: Fraction { twelfths: @x }, y: Fraction { twelfths: @y }, z: Fraction { twelfths: @z } }
 }
 

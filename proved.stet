@@ -151,6 +151,20 @@ pub proof fn flat_composing_moves_things_in_order(
   composing_moves_boxes_in_order(first.solid(), next.solid(), box.solid())
 }
 
+pub proof fn flat_composing_moves_shapes_in_order(
+  first: square.Motion,
+  next: square.Motion,
+  shape: square.Shape,
+) {
+  claim if first.then(next) returns both
+      and shape.moved(first) returns between
+      and between.moved(next) returns end {
+    shape.moved(both) == end
+  }
+
+  cube.composing_moves_shapes_in_order(first.solid(), next.solid(), shape.solid())
+}
+
 pub proof fn a_flat_inverse_cancels_out(motion: square.Motion) {
   claim if motion.inverse() returns back {
     motion.then(back) == square.Motion.identity() and back.then(motion) == square.Motion.identity()

@@ -45,6 +45,9 @@ pub fn Orientation.is_flipped(self) -> Bool { @solid().is_flipped() }
 // The motion that turns a box this way, and leaves its low corner on a given cell. Pass the box's
 // own low corner to turn a selection where it stands.
 pub fn Orientation.placing(self, box: Rect, low: Cell) -> Motion fails OutOfRange {
+  claim succeeds == (@solid().placing(box.solid(), low.solid()) succeeds)
+  claim if succeeds { result.solid() == @solid().placing(box.solid(), low.solid()) }
+
   flat_motion(@solid().placing(box.solid(), low.solid()))
 }
 
@@ -78,6 +81,7 @@ pub fn Motion.is_flipped(self) -> Bool { @orientation.is_flipped() }
 
 // This motion first, and then the next.
 pub fn Motion.then(self, next: Motion) -> Motion fails OutOfRange {
+  claim succeeds == (@solid().then(next.solid()) succeeds)
   claim if succeeds { result.solid() == @solid().then(next.solid()) }
 
   flat_motion(@solid().then(next.solid()))
@@ -85,6 +89,7 @@ pub fn Motion.then(self, next: Motion) -> Motion fails OutOfRange {
 
 // The motion that puts everything back.
 pub fn Motion.inverse(self) -> Motion fails OutOfRange {
+  claim succeeds == (@solid().inverse() succeeds)
   claim if succeeds { result.solid() == @solid().inverse() }
 
   flat_motion(@solid().inverse())
@@ -93,6 +98,9 @@ pub fn Motion.inverse(self) -> Motion fails OutOfRange {
 // The same motion, with another point in place of the center of cell (0, 0). So a turn is about
 // that point, and a flip is across a line through it.
 pub fn Motion.about(self, pivot: Point) -> Motion fails OffGrid | OutOfRange {
+  claim succeeds == (@solid().about(pivot.solid()) succeeds)
+  claim if succeeds { result.solid() == @solid().about(pivot.solid()) }
+
   flat_motion(@solid().about(pivot.solid()))
 }
 
@@ -112,6 +120,7 @@ fn flat_motion(motion: cube.Motion) -> Motion {
 }
 
 pub fn Cell.moved(self, motion: Motion) -> Cell fails OutOfRange {
+  claim succeeds == (@solid().moved(motion.solid()) succeeds)
   claim if succeeds { result.solid() == @solid().moved(motion.solid()) }
 
   flat_cell(@solid().moved(motion.solid()))
@@ -127,6 +136,7 @@ pub fn Face.moved(self, motion: Motion) -> Face fails OutOfRange {
 }
 
 pub fn Rect.moved(self, motion: Motion) -> Rect fails OutOfRange {
+  claim succeeds == (@solid().moved(motion.solid()) succeeds)
   claim if succeeds { result.solid() == @solid().moved(motion.solid()) }
 
   flat_box(@solid().moved(motion.solid()))

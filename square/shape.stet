@@ -36,6 +36,7 @@ Shape is Ordered
 // The cells may come in any order, and may repeat. It fails with OutOfRange if two of them are
 // further apart along an axis than an Int can count, since that shape couldn't stand at the origin.
 pub fn Shape.new(cells: [Cell]) -> Shape fails NoCells | OutOfRange {
+  claim succeeds == (cube.Shape(cells.map(cell => cell.solid())) succeeds)
   claim if succeeds {
     every cell in cells { result.solid().cells.has(cell.solid()) }
   }
@@ -65,6 +66,8 @@ pub fn Shape.bounds(self) -> Rect { flat_box(@layer.bounds) }
 pub fn Shape.solid(self) -> read cube.Shape { @layer }
 
 pub fn Shape.moved(self, motion: Motion) -> Shape fails OutOfRange {
+  claim succeeds == (@solid().moved(motion.solid()) succeeds)
+  claim if succeeds { result.solid() == @solid().moved(motion.solid()) }
   claim if succeeds {
     motion.solid().exact().carries(@solid().cells, result.solid().cells)
   }
@@ -114,6 +117,7 @@ pub fn Shape.symmetries(self, allowed: Allowed) -> List<Motion> fails OutOfRange
 // An allowed motion that carries this shape onto the target, or none if there isn't one. It's a
 // plain shift if that will do.
 pub fn Shape.motion_onto(self, target: Shape, allowed: Allowed) -> Motion? fails OutOfRange {
+  claim succeeds == (@solid().motion_onto(target.solid(), allowed.solid()) succeeds)
   claim if succeeds {
     (result is not none) == allowed.solid().relates(@solid(), target.solid())
   }

@@ -1,0 +1,61 @@
+// A short tour: an editor's moves, a puzzle piece, and a block that has a left and a right hand.
+import gridmotion/cube
+import gridmotion/square { Cell, Face, Motion, Orientation, Rect, Shape }
+
+fn edit_a_room() {
+  room = Rect.between(Cell(10, 20), Cell(13, 21))
+  door = Face { cell: Cell(13, 20), side: :plus_x }
+
+  // However many edits there are, they stay one value.
+  edits = Orientation.turn().placing(room, room.low).then(Motion.shift(5, 0))
+  mirrored = edits.then(Motion.flip(:x).about(room.moved(edits).center()))
+  Console.print("Turn a room where it stands, and drag it: {edits.describe()}")
+  Console.print("Then mirror it: {mirrored.describe()}")
+  Console.print("Its door is now {door.moved(mirrored)}")
+  Console.print("Undo it all: {mirrored.inverse().describe()}")
+}
+
+fn turn_a_piece() {
+  piece = Shape([Cell(0, 0), Cell(0, 1), Cell(1, 1), Cell(2, 1), Cell(2, 2)])
+  Console.print("\nThe Z pentomino's orientations:")
+  print_side_by_side(piece.orientations(:turns_and_flips))
+  for motion in piece.symmetries(:turns_and_flips) {
+    Console.print("Symmetry: {motion.describe()}")
+  }
+}
+
+// Draws shapes that are at the origin and fit in 3 by 3, with y going up.
+fn print_side_by_side(shapes: [Shape]) {
+  for y in reverse 0..3 {
+    var row = ""
+    for shape in shapes {
+      cells = shape.cells()
+      for x in 0..3 {
+        row.add(if cells.has(Cell(x, y)) { "[]" } else { "  " })
+      }
+
+      row.add("    ")
+    }
+
+    Console.print(row.trim_end())
+  }
+}
+
+fn compare_hands() {
+  left =
+    cube.Shape([cube.Cell(0, 0, 0), cube.Cell(1, 0, 0), cube.Cell(1, 1, 0), cube.Cell(1, 1, 1)])
+  right = left.moved(cube.Motion.flip(:x))
+  Console.print("\nA twisted block lies in {left.orientations(:turns).size} ways.")
+  for allowed in [cube.Allowed.turns, cube.Allowed.turns_and_flips] {
+    is_same = left.canonical(allowed) == right.canonical(allowed)
+    Console.print(
+      "With {allowed}, its mirror image is {if is_same { "the same" } else { "another" }} piece."
+    )
+  }
+}
+
+fn main() {
+  edit_a_room()
+  turn_a_piece()
+  compare_hands()
+}

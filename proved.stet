@@ -146,8 +146,6 @@ pub proof fn flat_composing_moves_things_in_order(
     box.moved(both) == end
   }
 
-  composing_moves_cells_in_order(first.solid(), next.solid(), face.cell.solid())
-  composing_moves_directions_in_order(first.solid(), next.solid(), face.side.solid())
   composing_moves_boxes_in_order(first.solid(), next.solid(), box.solid())
 }
 

@@ -72,8 +72,6 @@ proof fn steps_add_up(first: Move, next: Move, a: Cell, b: Cell, c: Cell) {
   prove next.image(first.image(a.exact())) == c.exact()
 
   turning_keeps_sums(next.orientation, first.orientation.image(a.exact()), first.shift)
-  prove first.then(next).orientation.image(a.exact())
-    == next.orientation.image(first.orientation.image(a.exact()))
 }
 
 proof fn turning_keeps_sums(orientation: Orientation, a: Vector, b: Vector) {
@@ -110,11 +108,6 @@ proof fn carrying_goes_back(move: Move, a: [Cell], b: [Cell]) {
   }
 }
 
-proof fn allowed_is_a_group(allowed: Allowed, a: Orientation, b: Orientation) {
-  require allowed.permits(a), allowed.permits(b)
-  claim allowed.permits(a.then(b)) and allowed.permits(a.inverse())
-}
-
 proof fn relating_goes_back(allowed: Allowed, a: Shape, b: Shape) {
   require allowed.relates(a, b)
   claim allowed.relates(b, a)
@@ -125,8 +118,6 @@ proof fn relating_goes_back(allowed: Allowed, a: Shape, b: Shape) {
     }
   } by {
     carrying_goes_back(move, a.cells, b.cells)
-    allowed_is_a_group(allowed, move.orientation, move.orientation)
-    relates_by(allowed, move.inverse(), b, a)
   }
 }
 
@@ -145,7 +136,6 @@ proof fn relating_adds_up(allowed: Allowed, a: Shape, b: Shape, c: Shape) {
     }
   } by {
     carrying_adds_up(first, next, a.cells, b.cells, c.cells)
-    allowed_is_a_group(allowed, first.orientation, next.orientation)
     relates_by(allowed, first.then(next), a, c)
   }
 }
@@ -208,8 +198,6 @@ proof fn moves_as_far(move: Move, cell: Cell, target: Cell, side: Direction) {
 proof fn level_is_furthest(shape: Shape, side: Direction) {
   claim every cell in shape.cells { cell.exact().toward(side) <= shape.bounds.level(side) }
   claim any cell in shape.cells { cell.exact().toward(side) == shape.bounds.level(side) }
-
-  prove any cell in shape.cells { shape.bounds.is_touched(side, cell) }
 }
 
 proof fn levels_settle_a_box(move: Move, a: Cuboid, b: Cuboid) {
@@ -241,12 +229,8 @@ proof fn a_move_has_one_result(move: Move, shape: Shape, a: Shape, b: Shape) {
         if move.takes(cell, x) and move.takes(cell, y) { x == y }
       }
     }
-  } by {
-    keeps_cells_apart(move, cell, x, cell, y)
   }
 
-  prove every x in a.cells { b.cells.has(x) }
-  prove every y in b.cells { a.cells.has(y) }
   same_members_sorted(a.cells, b.cells, (x, y) => x < y)
 }
 

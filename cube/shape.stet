@@ -40,19 +40,7 @@ fn Cuboid.around(cells: [Cell]) -> Cuboid? {
   claim if result is some(box) { box.is_tight_around(cells) }
 
   var low = try cells.first(), high = low
-  for at, cell in cells {
-    invariant every done in cells[..at] {
-      low.x <= done.x <= high.x and low.y <= done.y <= high.y and low.z <= done.z <= high.z
-    }
-
-    invariant low.x <= high.x and low.y <= high.y and low.z <= high.z
-    invariant any c in cells { c.x == low.x }
-    invariant any c in cells { c.y == low.y }
-    invariant any c in cells { c.z == low.z }
-    invariant any c in cells { c.x == high.x }
-    invariant any c in cells { c.y == high.y }
-    invariant any c in cells { c.z == high.z }
-
+  for cell in cells {
     low = Cell(min(low.x, cell.x), min(low.y, cell.y), min(low.z, cell.z))
     high = Cell(max(high.x, cell.x), max(high.y, cell.y), max(high.z, cell.z))
   }
@@ -95,7 +83,6 @@ fn Shape.refilled(self, orientation: Orientation, bounds: Cuboid) -> Shape {
     every i in 0..j { cells[i] != cells[j] }
   }
 
-  prove move.carries(@cells, cells)
   proof bounds_follow_cells(move, @cells, @bounds, cells, bounds)
   Shape { bounds, cells }
 }

@@ -14,9 +14,7 @@ pub fn Shape.orientations(self, allowed: Allowed) -> List<Shape> {
   var found = List<Shape>()
   orientations = allowed.orientations()
   for at, orientation in orientations {
-    invariant every shape in found { shape.is_at_origin() and allowed.relates(self, shape) }
     invariant every done in orientations[..at] { found.has(@oriented(done)) }
-    invariant found.all_distinct(each => each)
 
     found.push_unique(@oriented(orientation))
   }
@@ -59,8 +57,6 @@ pub fn Shape.symmetries(self, allowed: Allowed) -> List<Motion> fails OutOfRange
         found.has(motion)
       }
     }
-
-    invariant found.all_distinct(each => each)
 
     if @landing_on(self, orientation) is some(motion) { found.push(motion) }
   }

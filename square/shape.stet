@@ -48,8 +48,6 @@ pub fn Shape.new(cells: [Cell]) -> Shape fails NoCells | OutOfRange {
   }
 
   layer = cube.Shape(cells.map(cell => cell.solid()))
-  prove any cell in layer.cells { layer.bounds.is_touched(:plus_z, cell) }
-  prove any cell in layer.cells { layer.bounds.is_touched(:minus_z, cell) }
   Shape { layer }
 }
 

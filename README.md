@@ -51,7 +51,7 @@ These hold on both grids, for every input.
 - Faces that touch still touch after a motion, and a moved box holds just the cells that it held.
 - Two shapes have the same canonical form exactly when an allowed motion carries one onto the other. Unless flips are permitted, that motion isn't a flip.
 - The lists of symmetries and orientations have every allowed one, once, and nothing else. `motion_onto` gives a motion that works, and gives none only if there is none. It and `symmetries` fail only if one of the motions that they're after has a shift that doesn't fit.
-- Nothing overflows or panics, apart from two checks in the square grid's `describe`, which tests show aren't reached. Writing out a box with its corners in the wrong order, or an `Orientation` that uses an axis twice, is a panic in your own code.
+- Nothing overflows or panics, apart from two checks in the square grid's `describe`, which tests show aren't reached. Writing out a record that breaks its own rule, such as a box with its corners in the wrong order, is a panic in your own code.
 
 ## What's only tested
 - Descriptions. Each is carried out with ordinary geometry and compared with its motion, for every orientation.

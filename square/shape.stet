@@ -16,6 +16,11 @@ pub fn Allowed.permits(self, orientation: Orientation) -> Bool {
 
 // The 1, 4 or 8 orientations that it permits. The identity is first.
 pub fn Allowed.orientations(self) -> List<Orientation> {
+  claim every orientation: Orientation { result.has(orientation) == @permits(orientation) }
+  claim result.size > 0
+    and result[0] == Orientation.identity()
+    and result.all_distinct(each => each)
+
   all_orientations.filter(orientation => @permits(orientation))
 }
 
@@ -59,7 +64,11 @@ pub fn Shape.cells(self) -> List<Cell> {
 }
 
 // The smallest box around the cells.
-pub fn Shape.bounds(self) -> Rect { flat_box(@layer.bounds) }
+pub fn Shape.bounds(self) -> Rect {
+  claim result.solid() == @solid().bounds
+
+  flat_box(@layer.bounds)
+}
 
 pub fn Shape.solid(self) -> read cube.Shape { @layer }
 
@@ -75,6 +84,8 @@ pub fn Shape.moved(self, motion: Motion) -> Shape fails OutOfRange {
 
 // The shape turned this way, with the low corner of its bounds at (0, 0).
 pub fn Shape.oriented(self, orientation: Orientation) -> Shape {
+  claim result.solid() == @solid().oriented(orientation.solid())
+
   Shape { layer: @layer.oriented(orientation.solid()) }
 }
 

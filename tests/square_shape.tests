@@ -1,5 +1,7 @@
 import gridmotion { NoCells }
-import gridmotion/square { Allowed, Cell, Direction, Motion, Offset, Orientation, Rect, Shape }
+import gridmotion/square {
+  Allowed, Cell, Direction, Motion, Offset, Orientation, Rect, Shape, all_orientations,
+}
 
 fn drawn(rows: [Str]) -> Shape {
   var cells = List<Cell>()
@@ -19,6 +21,36 @@ test "a shape keeps its cells in order, and knows its bounds" {
   expect shape.cells() == [Cell(2, 3), Cell(4, -1)]
   expect shape.bounds() == Rect { low: Cell(2, -1), high: Cell(4, 3) }
   expect shape.oriented(Orientation.turn()).cells() == [Cell(0, 0), Cell(4, 2)]
+}
+
+test "a shape is oriented the way that it's asked, and not the way back" {
+  corner = Shape([Cell(0, 0), Cell(1, 0), Cell(0, 1)])
+  expect corner.oriented(Orientation.turn()).cells() == [Cell(0, 0), Cell(1, 0), Cell(1, 1)]
+  expect corner.oriented(Orientation.turn(-1)).cells() == [Cell(0, 0), Cell(0, 1), Cell(1, 1)]
+}
+
+test "an oriented shape is the moved one, put back at the origin" {
+  // An L has no symmetry, so each orientation gives another answer.
+  ell = drawn(["###", "#.."]).moved(Motion.shift(7, -3))
+  orientation = each(all_orientations)
+  turned = ell.cells().map(cell => cell.moved(Motion { orientation }))
+  low = Shape(turned).bounds().low
+  expect ell.oriented(orientation) == Shape(turned.map(c => Cell(c.x - low.x, c.y - low.y)))
+}
+
+test "each choice lists just the orientations that it allows, with the identity first" {
+  turns = [0, 1, 2, 3].map(quarters => Orientation.turn(quarters))
+  flips = turns.map(turn => turn.then(Orientation.flip(:x)))
+  allowed = each(Allowed.all)
+  expected: List<Orientation> = match allowed {
+    :shifts => [Orientation.identity()]
+    :turns => turns
+    :turns_and_flips => turns + flips
+  }
+
+  listed = allowed.orientations()
+  expect Set.of(listed) == Set.of(expected) and listed.size == expected.size
+  expect listed[0] == Orientation.identity()
 }
 
 test "S and Z are the same only if flips are permitted" {

@@ -35,11 +35,15 @@ Fraction is Ordered
 pub type Denominator = Int where it is 1 | 2 | 3 | 4 | 6 | 12
 
 pub fn Fraction.new(numerator: Int, denominator: Denominator = 1) -> Fraction {
+  claim result.twelfths * denominator == numerator * 12
+
   Fraction { twelfths: i128(numerator) * (12 / denominator) }
 }
 
 // The numerator and the denominator in lowest terms. The denominator is positive.
 pub fn Fraction.reduced(self) -> (i128, Int) {
+  claim result.1 > 0 and result.0 * 12 == @twelfths * result.1
+
   common = Int(@twelfths.floor_mod(12)).gcd(12)
   (@twelfths / common, 12 / common)
 }

@@ -16,6 +16,8 @@ part cube/cuboid
 part cube/description
 part cube/direction
 part cube/face
+part cube/geometry
+part cube/geometry_lemmas
 part cube/lemmas
 part cube/motion
 part cube/orientation

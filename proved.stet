@@ -116,6 +116,30 @@ pub proof fn nothing_is_flipped_without_leave(allowed: cube.Allowed, a: cube.Sha
   cube.canonical_forms_match_exactly_when_related(allowed, a, b)
 }
 
+// The harm to rule out: someone follows a description, and ends up somewhere else. So a description
+// leaves no choice of where a cell goes.
+pub proof fn a_description_leads_nowhere_else(
+  motion: cube.Motion,
+  v: cube.Vector,
+  to: cube.Vector,
+) {
+  require motion.describe().takes(v.times(12), to)
+  claim to == motion.image(v).times(12)
+
+  cube.a_description_takes_a_point_to_one_place(
+    motion.describe(),
+    v.times(12),
+    to,
+    motion.image(v).times(12),
+  )
+}
+
+// Nor is a mirror image passed off as a turn, or a turn as a mirror image.
+pub proof fn a_description_owns_up_to_a_flip(motion: cube.Motion) {
+  claim motion.is_flipped()
+    == (motion.describe() is :reflection(_) | :glide(_, _) | :inversion(_) | :rotoreflection(_, _))
+}
+
 // The same laws on the square grid.
 
 pub proof fn flat_composing_moves_things_in_order(

@@ -29,11 +29,17 @@ pub data Line { through: Point, heading: Heading }
 pub data Plane { normal: Heading, level: Fraction }
 
 pub fn Motion.describe(self) -> Description {
+  // Carrying it out puts every cell exactly where the motion does.
+  claim every v: Vector { result.takes(v.times(12), @image(v).times(12)) }
+  claim result.is_proper()
+
   if @is_flipped() { @describe_flipped() } else { @describe_unflipped() }
 }
 
 fn Motion.describe_unflipped(self) -> Description {
   proved require not @is_flipped()
+  claim every v: Vector { result.takes(v.times(12), @image(v).times(12)) }
+  claim result.is_proper()
 
   Spin { heading, degrees } = @orientation.spin() else {
     return if @offset == Offset {} { :identity } else { :shift(@offset) }
@@ -50,12 +56,16 @@ fn Motion.describe_unflipped(self) -> Description {
 
   through = Twelfths.of(@offset).minus(slide).plus(sideways).over(2).point()
   axis = Line { through, heading }
+  prove sideways.x % 2 == 0 and sideways.y % 2 == 0 and sideways.z % 2 == 0
+  proof finds_the_axis(self, axis, degrees, slide.exact(), sideways.exact())
   if slide == Twelfths {} { :rotation(axis, degrees) } else { :screw(axis, degrees, slide.point()) }
 }
 
 // A flipped orientation is a turn followed by an inversion, which reverses all three axes.
 fn Motion.describe_flipped(self) -> Description {
   proved require @is_flipped()
+  claim every v: Vector { result.takes(v.times(12), @image(v).times(12)) }
+  claim result.is_proper()
 
   inversion = Orientation { x: :minus_x, y: :minus_y, z: :minus_z }
   offset = Twelfths.of(@offset)
@@ -80,6 +90,12 @@ data Spin { heading: Heading, degrees: Int }
 // The axis and the angle of an orientation that isn't flipped, or none for the identity.
 fn Orientation.spin(self) -> Spin? {
   proved require not @is_flipped()
+  claim (result is none) == (self == Orientation.identity())
+  claim if result is some(spin) {
+    every v: Vector { spin.heading.turns(spin.degrees, v, @image(v)) }
+  }
+
+  claim if result is some(spin) { spin.heading.allows(spin.degrees) }
 
   // x, y and z are the columns of its matrix.
   (x, y, z) = (@x.heading(), @y.heading(), @z.heading())
@@ -129,6 +145,10 @@ fn Heading.cross(self, offset: Offset) -> Twelfths {
 }
 
 fn Heading.part_along(self, offset: Offset) -> Twelfths {
+  claim result.exact().cross(@exact()).is_zero()
+  claim result.exact().dot(@exact()) == offset.exact().times(12).dot(@exact())
+  claim result.x % 2 == 0 and result.y % 2 == 0 and result.z % 2 == 0
+
   steps = @dot(offset) / @squared_length()
   Twelfths { x: @x * steps, y: @y * steps, z: @z * steps }
 }
@@ -136,6 +156,8 @@ fn Heading.part_along(self, offset: Offset) -> Twelfths {
 // A vector in twelfths of a cell, which makes each division in this file exact. Its methods are
 // inline so that each use is proved not to overflow from what's known there.
 data Twelfths { x: i128 = 0, y: i128 = 0, z: i128 = 0 }
+
+spec fn Twelfths.exact(self) -> Vector { Vector { x: @x, y: @y, z: @z } }
 
 fn Twelfths.of(offset: Offset) -> Twelfths {
   Twelfths { x: i128(offset.x) * 12, y: i128(offset.y) * 12, z: i128(offset.z) * 12 }

@@ -30,6 +30,9 @@ pub spec fn Vector.fits(self) -> Bool {
   -(1 << 63) <= @x < 1 << 63 and -(1 << 63) <= @y < 1 << 63 and -(1 << 63) <= @z < 1 << 63
 }
 
+pub spec fn Vector.is_zero(self) -> Bool { @x == 0 and @y == 0 and @z == 0 }
+pub spec fn Vector.dot(self, other: Vector) -> Int { @x * other.x + @y * other.y + @z * other.z }
+
 pub spec fn Vector.cross(self, other: Vector) -> Vector {
   Vector {
     x: @y * other.z - @z * other.y,

@@ -57,14 +57,21 @@ fn is_proper(description: Description) -> Bool {
   match description {
     :identity | :reflection(_) | :inversion(_) => true
     :shift(by) => by != Offset {}
-    :rotation(_, degrees) => degrees is 90 | 120 | 180
+    :rotation(axis, degrees) => degrees is 90 | 120 | 180 and is_nearest_the_origin(axis)
     :screw(axis, degrees, slide) => degrees is 90 | 120 | 180
+      and is_nearest_the_origin(axis)
       and real(slide).length() > 0.0
       and real(slide).cross(arrow(axis.heading)).length() == 0.0
     :glide(mirror, slide) =>
       real(slide).length() > 0.0 and real(slide).dot(arrow(mirror.normal)) == 0.0
     :rotoreflection(_, degrees) => degrees is 60 | 90
   }
+}
+
+// Whether the least step along the line, either way, leads further from the origin.
+fn is_nearest_the_origin(axis: Line) -> Bool {
+  (point, step) = (real(axis.through), arrow(axis.heading).times(0.01))
+  point.plus(step).length() > point.length() and point.minus(step).length() > point.length()
 }
 
 // Four cells that aren't in one plane settle a motion.
@@ -102,6 +109,54 @@ test "the largest offsets are described too" {
 test "a far center is exact" {
   far = Motion.flip(:x).then(Motion.shift(Int.max_value(), 0, 0))
   expect "{far.describe()}" == "reflection in x = 9223372036854775807/2"
+}
+
+test "a far slide is exact" {
+  far = Motion.turn(:x).then(Motion.turn(:z)).then(Motion.shift(1_000_000_000_000_000_000, 0, 0))
+  third = Fraction(1_000_000_000_000_000_000, 3)
+  expect far.describe() is :screw(_, 120, slide) and slide == Point { x: third, y: third, z: third }
+}
+
+// A description's place and its slide, as six numbers of twelfths.
+fn measures(motion: Motion) -> List<i128> {
+  zero = Cell(0, 0, 0).center()
+  (place, slide) = match motion.describe() {
+    :identity => (zero, zero)
+    :shift(by) => (zero, Cell(by.x, by.y, by.z).center())
+    :rotation(axis, _) | :rotoreflection(axis, _) => (axis.through, zero)
+    :screw(axis, _, slide) => (axis.through, slide)
+    :reflection(mirror) => (Point { ..zero, x: mirror.level }, zero)
+    :glide(mirror, slide) => (Point { ..zero, x: mirror.level }, slide)
+    :inversion(center) => (center, zero)
+  }
+
+  [place.x, place.y, place.z, slide.x, slide.y, slide.z].map(each => each.twelfths)
+}
+
+// Those numbers are linear in the offset. So the small offsets, which floats can check, settle what
+// they have to be for any other, to the last twelfth.
+fn is_scaled_up_exactly(x: Int, y: Int, z: Int) -> Bool {
+  all_orientations.all(orientation => {
+    by_x = measures(Motion { orientation, offset: Offset { x: 1 } })
+    by_y = measures(Motion { orientation, offset: Offset { y: 1 } })
+    by_z = measures(Motion { orientation, offset: Offset { z: 1 } })
+    measures(Motion { orientation, offset: Offset { x, y, z } })
+      == List.filled_by(6, i => by_x[i] * x + by_y[i] * y + by_z[i] * z)
+  })
+}
+
+test "any description is the near ones, scaled up exactly" (x: Int, y: Int, z: Int) {
+  expect is_scaled_up_exactly(x, y, z)
+}
+
+test "the furthest descriptions are scaled up exactly too" {
+  far = [Int.min_value(), -1_000_000_000_000_000_000, 0, Int.max_value()]
+  expect is_scaled_up_exactly(each(far), each(far), each(far))
+}
+
+test "a half turn's axis is given by its point nearest the origin, whatever the slide" {
+  screw = Motion.turn(:z, 2).then(Motion.shift(0, 0, 4))
+  expect screw.describe() is :screw(axis, 180, _) and axis.through == Cell(0, 0, 0).center()
 }
 
 test "each kind is put in words" {

@@ -1,0 +1,70 @@
+// The steps behind the claims on descriptions.
+part of cube
+
+// Whether a grid can turn by this angle about this heading.
+spec fn Heading.allows(self, degrees: Int) -> Bool {
+  (degrees, @squared_length()) is (90, 1) | (120, 3) | (180, 1) | (180, 2)
+}
+
+// An axis that's placed as `describe_unflipped` places it takes the origin to the right place. With
+// the right heading and angle, it then does the same for every other point.
+proof fn finds_the_axis(motion: Motion, axis: Line, degrees: Int, slide: Vector, sideways: Vector) {
+  spec heading = axis.heading.exact()
+  spec offset = motion.offset.exact().times(12)
+
+  require axis.heading.allows(degrees)
+  require every v: Vector { axis.heading.turns(degrees, v, motion.orientation.image(v)) }
+  require slide.cross(heading).is_zero(), slide.dot(heading) == offset.dot(heading)
+  require match degrees {
+    90 => sideways == heading.cross(offset)
+    120 => sideways.times(3) == heading.cross(offset)
+    else => sideways.is_zero()
+  }
+
+  require axis.through.twelfths().times(2) == offset.minus(slide).plus(sideways)
+
+  claim axis.is_given_by_nearest_point()
+  claim every v: Vector {
+    axis.turns(degrees, v.times(12), motion.image(v).times(12).minus(slide))
+  }
+
+  origin = axis.through.twelfths().negated()
+  origin_image = offset.minus(slide).plus(origin)
+  prove axis.heading.turns(degrees, origin, origin_image) by {
+    cases axis.heading.x
+    cases axis.heading.y
+    cases axis.heading.z
+  }
+
+  prove every v: Vector {
+    axis.turns(degrees, v.times(12), motion.image(v).times(12).minus(slide))
+  } by {
+    turning_is_linear(axis.heading, degrees, v, motion.orientation.image(v), origin, origin_image)
+  }
+}
+
+proof fn turning_is_linear(
+  heading: Heading,
+  degrees: Int,
+  a: Vector,
+  a_image: Vector,
+  b: Vector,
+  b_image: Vector,
+) {
+  require heading.turns(degrees, a, a_image), heading.turns(degrees, b, b_image)
+  claim heading.turns(degrees, a.times(12).plus(b), a_image.times(12).plus(b_image)) by {
+    cases heading.x
+    cases heading.y
+    cases heading.z
+  }
+}
+
+internal proof fn a_description_takes_a_point_to_one_place(
+  description: Description,
+  from: Vector,
+  a: Vector,
+  b: Vector,
+) {
+  require description.takes(from, a), description.takes(from, b)
+  claim a == b
+}

@@ -28,6 +28,31 @@ pub proof fn an_inverse_puts_cells_back(motion: cube.Motion, cell: cube.Cell) {
   }
 }
 
+pub proof fn an_inverse_puts_faces_and_boxes_back(
+  motion: cube.Motion,
+  face: cube.Face,
+  box: cube.Cuboid,
+) {
+  claim if motion.inverse() returns back { face.side.moved(motion).moved(back) == face.side }
+  claim if motion.inverse() returns back and face.moved(motion) returns moved {
+    moved.moved(back) == face
+  }
+
+  claim if motion.inverse() returns back and box.moved(motion) returns moved {
+    moved.moved(back) == box
+  }
+
+  an_inverse_puts_cells_back(motion, face.cell)
+  if motion.inverse() returns back
+      and box.low.moved(motion) returns a
+      and box.high.moved(motion) returns b {
+    an_inverse_puts_cells_back(motion, box.low)
+    an_inverse_puts_cells_back(motion, box.high)
+    a_box_fits_if_its_corners_do(back, a, b)
+    a_box_follows_its_corners(back, a, b)
+  }
+}
+
 pub proof fn an_inverse_cancels_out(motion: cube.Motion) {
   claim if motion.inverse() returns back {
     motion.then(back) == cube.Motion.identity() and back.then(motion) == cube.Motion.identity()
@@ -63,6 +88,14 @@ pub proof fn composing_moves_boxes_in_order(
 
   composing_moves_cells_in_order(first, next, box.low)
   composing_moves_cells_in_order(first, next, box.high)
+}
+
+proof fn a_box_fits_if_its_corners_do(motion: cube.Motion, a: cube.Cell, b: cube.Cell) {
+  spec box = cube.Cuboid.between(a, b)
+
+  require motion.image(a.exact()).fits(), motion.image(b.exact()).fits()
+
+  claim motion.image(box.low.exact()).fits() and motion.image(box.high.exact()).fits()
 }
 
 proof fn a_box_follows_its_corners(motion: cube.Motion, a: cube.Cell, b: cube.Cell) {

@@ -10,6 +10,16 @@ pub type Allowed =
   | turns_and_flips
 
 pub fn Allowed.permits(self, orientation: Orientation) -> Bool {
+  // The same in terms of what the orientation does. A turn keeps a right hand right.
+  spec is_turn = orientation.x.times(1).cross(orientation.y.times(1)) == orientation.z.times(1)
+  claim result == match self {
+    :shifts => every axis: Axis { orientation.keeps_heights(axis) }
+    :upright_turns(up) => is_turn and orientation.keeps_heights(up)
+    :upright_turns_and_flips(up) => orientation.keeps_heights(up)
+    :turns => is_turn
+    :turns_and_flips => true
+  }
+
   match self {
     :shifts => orientation == Orientation.identity()
     :upright_turns(up) => orientation.keeps(up) and not orientation.is_flipped()
@@ -36,6 +46,12 @@ fn Orientation.keeps(self, axis: Axis) -> Bool {
     :y => @y == :plus_y
     :z => @z == :plus_z
   }
+}
+
+// Whether everything stays as high as it was. A point with three different coordinates settles it.
+pub spec fn Orientation.keeps_heights(self, up: Axis) -> Bool {
+  probe = Vector { x: 1, y: 2, z: 3 }
+  @image(probe).along(up) == probe.along(up)
 }
 
 // Whether an allowed motion carries one shape onto the other.

@@ -8,6 +8,8 @@ Cuboid is Ordered
 
 // The box that has these two cells as opposite corners, in either order.
 pub fn Cuboid.between(a: Cell, b: Cell) -> Cuboid {
+  claim result.is_tight_around([a, b])
+
   Cuboid {
     low: Cell(min(a.x, b.x), min(a.y, b.y), min(a.z, b.z)),
     high: Cell(max(a.x, b.x), max(a.y, b.y), max(a.z, b.z)),
@@ -15,6 +17,10 @@ pub fn Cuboid.between(a: Cell, b: Cell) -> Cuboid {
 }
 
 pub fn Cuboid.has(self, cell: Cell) -> Bool {
+  claim result == every axis: Axis {
+    @low.exact().along(axis) <= cell.exact().along(axis) <= @high.exact().along(axis)
+  }
+
   @low.x <= cell.x <= @high.x and @low.y <= cell.y <= @high.y and @low.z <= cell.z <= @high.z
 }
 

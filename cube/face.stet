@@ -17,9 +17,19 @@ pub fn Cell.neighbor(self, direction: Direction) -> Cell fails OutOfRange {
 
 // The neighbor's face that touches this one.
 pub fn Face.opposite(self) -> Face fails OutOfRange {
+  claim succeeds == (@cell.neighbor(@side) succeeds)
+  claim if succeeds {
+    result.cell == @cell.neighbor(@side) and result.side.times(1) == @side.times(-1)
+  }
+
   Face { cell: @cell.neighbor(@side), side: @side.opposite() }
 }
 
 pub fn Face.moved(self, motion: Motion) -> Face fails OutOfRange {
+  claim succeeds == (@cell.moved(motion) succeeds)
+  claim if succeeds {
+    result.cell == @cell.moved(motion) and result.side == @side.moved(motion)
+  }
+
   Face { cell: @cell.moved(motion), side: @side.moved(motion) }
 }

@@ -160,6 +160,11 @@ internal proof fn carrying_takes_bounds(move: Move, a: Shape, b: Shape) {
   levels_settle_a_box(move, a.bounds, b.bounds)
 }
 
+proof fn a_box_lands_where_it_is_taken(motion: Motion, from: Cuboid, to: Cuboid) {
+  require motion.exact().takes_box(from, to)
+  claim from.moved(motion) == to
+}
+
 spec fn Vector.toward(self, side: Direction) -> Int {
   if side.is_positive { @along(side.axis) } else { -@along(side.axis) }
 }

@@ -11,16 +11,24 @@ pub fn Motion.identity() -> Motion {
 }
 
 pub fn Motion.shift(x: Int, y: Int, z: Int) -> Motion {
+  claim every v: Vector { result.image(v) == v.plus(Vector { x, y, z }) }
+
   Motion { orientation: Orientation.identity(), offset: Offset { x, y, z } }
 }
 
 // Quarter turns about an axis through cell (0, 0, 0). A negative number turns the other way.
 pub fn Motion.turn(axis: Axis, quarters: Int = 1) -> Motion {
+  claim every v: Vector { result.image(v) == v.turned(axis, quarters) }
+
   Motion { orientation: Orientation.turn(axis, quarters) }
 }
 
 // Negates one coordinate of every cell.
-pub fn Motion.flip(axis: Axis) -> Motion { Motion { orientation: Orientation.flip(axis) } }
+pub fn Motion.flip(axis: Axis) -> Motion {
+  claim every v: Vector { result.image(v) == v.flipped(axis) }
+
+  Motion { orientation: Orientation.flip(axis) }
+}
 
 // Whether it makes a mirror image.
 pub fn Motion.is_flipped(self) -> Bool { @orientation.is_flipped() }
@@ -69,4 +77,8 @@ pub fn Cell.moved(self, motion: Motion) -> Cell fails OutOfRange {
 }
 
 // A shift doesn't change a direction.
-pub fn Direction.moved(self, motion: Motion) -> Direction { motion.orientation.apply(self) }
+pub fn Direction.moved(self, motion: Motion) -> Direction {
+  claim result.times(1) == motion.orientation.image(@times(1))
+
+  motion.orientation.apply(self)
+}

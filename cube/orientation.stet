@@ -26,6 +26,7 @@ pub fn Orientation.identity() -> Orientation { Orientation { x: :plus_x, y: :plu
 
 // Any number of quarter turns about an axis. A negative number turns the other way.
 pub fn Orientation.turn(axis: Axis, quarters: Int = 1) -> Orientation {
+  claim every v: Vector { result.image(v) == v.turned(axis, quarters) }
   claim not result.is_flipped()
 
   quarter = match axis {
@@ -44,6 +45,7 @@ pub fn Orientation.turn(axis: Axis, quarters: Int = 1) -> Orientation {
 
 // Reverses one axis, and leaves the others alone.
 pub fn Orientation.flip(axis: Axis) -> Orientation {
+  claim every v: Vector { result.image(v) == v.flipped(axis) }
   claim result.is_flipped()
 
   match axis {

@@ -8,9 +8,15 @@ Point is Shown {
   fn text(self) -> Text { "({@x}, {@y}, {@z})" }
 }
 
-pub fn Cell.center(self) -> Point { Cuboid.between(self, self).center() }
+pub fn Cell.center(self) -> Point {
+  claim result.twelfths() == @exact().times(12)
+
+  Cuboid.between(self, self).center()
+}
 
 pub fn Cuboid.center(self) -> Point {
+  claim result.twelfths().times(2) == @low.exact().plus(@high.exact()).times(12)
+
   Point { x: midway(@low.x, @high.x), y: midway(@low.y, @high.y), z: midway(@low.z, @high.z) }
 }
 

@@ -41,6 +41,30 @@ pub spec fn Vector.cross(self, other: Vector) -> Vector {
   }
 }
 
+// Quarter turns by the right-hand rule, as a textbook gives them.
+pub spec fn Vector.turned(self, axis: Axis, quarters: Int) -> Vector {
+  (cos, sin) = match quarters.floor_mod(4) {
+    0 => (1, 0)
+    1 => (0, 1)
+    2 => (-1, 0)
+    else => (0, -1)
+  }
+
+  match axis {
+    :x => Vector { x: @x, y: @y * cos - @z * sin, z: @y * sin + @z * cos }
+    :y => Vector { x: @z * sin + @x * cos, y: @y, z: @z * cos - @x * sin }
+    :z => Vector { x: @x * cos - @y * sin, y: @x * sin + @y * cos, z: @z }
+  }
+}
+
+pub spec fn Vector.flipped(self, axis: Axis) -> Vector {
+  match axis {
+    :x => Vector { ..self, x: -@x }
+    :y => Vector { ..self, y: -@y }
+    :z => Vector { ..self, z: -@z }
+  }
+}
+
 // The vector that goes a distance in this direction.
 pub spec fn Direction.times(self, distance: Int) -> Vector {
   match self {

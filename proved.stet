@@ -228,6 +228,37 @@ pub proof fn a_flat_inverse_cancels_out(motion: square.Motion) {
   an_inverse_cancels_out(motion.solid())
 }
 
+pub proof fn a_flat_inverse_puts_things_back(
+  motion: square.Motion,
+  face: square.Face,
+  box: square.Rect,
+  shape: square.Shape,
+) {
+  claim if motion.inverse() returns back and face.cell.moved(motion) returns moved {
+    moved.moved(back) == face.cell
+  }
+
+  claim if motion.inverse() returns back { face.side.moved(motion).moved(back) == face.side }
+  claim if motion.inverse() returns back and face.moved(motion) returns moved {
+    moved.moved(back) == face
+  }
+
+  claim if motion.inverse() returns back and box.moved(motion) returns moved {
+    moved.moved(back) == box
+  }
+
+  claim if motion.inverse() returns back and shape.moved(motion) returns moved {
+    moved.moved(back) == shape
+  }
+
+  an_inverse_puts_faces_and_boxes_back(
+    motion.solid(),
+    cube.Face { cell: face.cell.solid(), side: face.side.solid() },
+    box.solid(),
+  )
+  cube.an_inverse_puts_shapes_back(motion.solid(), shape.solid())
+}
+
 pub proof fn flat_faces_that_touch_still_touch(motion: square.Motion, face: square.Face) {
   claim if face.moved(motion) returns moved
       and face.opposite() returns other

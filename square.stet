@@ -14,6 +14,7 @@ import ./cube
 import ./gridmotion { Fraction, NoCells, OffGrid, OutOfRange }
 
 part square/description
+part square/geometry
 part square/grid
 part square/motion
 part square/shape

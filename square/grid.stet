@@ -10,7 +10,11 @@ pub table Direction | axis: Axis | is_positive: Bool {
   minus_y           | :y         | false
 }
 
-pub fn Direction.opposite(self) -> Direction { flat_direction(@solid().opposite()) }
+pub fn Direction.opposite(self) -> Direction {
+  claim result.times(1) == @times(-1)
+
+  flat_direction(@solid().opposite())
+}
 
 pub table Direction.solid(self) -> cube.Direction {
   :plus_x  => :plus_x
@@ -43,6 +47,9 @@ pub fn Cell.solid(self) -> cube.Cell { cube.Cell(@x, @y, 0) }
 fn flat_cell(cell: cube.Cell) -> Cell { Cell(cell.x, cell.y) }
 
 pub fn Cell.neighbor(self, direction: Direction) -> Cell fails OutOfRange {
+  claim succeeds == @exact().plus(direction.times(1)).fits()
+  claim if succeeds { result.exact() == @exact().plus(direction.times(1)) }
+
   flat_cell(@solid().neighbor(direction.solid()))
 }
 
@@ -51,6 +58,11 @@ pub data Face { cell: Cell, side: Direction }
 
 // The neighbor's face that touches this one.
 pub fn Face.opposite(self) -> Face fails OutOfRange {
+  claim succeeds == (@cell.neighbor(@side) succeeds)
+  claim if succeeds {
+    result.cell == @cell.neighbor(@side) and result.side.times(1) == @side.times(-1)
+  }
+
   Face { cell: @cell.neighbor(@side), side: @side.opposite() }
 }
 
@@ -59,10 +71,18 @@ pub data Rect { low: Cell, high: Cell } where low.x <= high.x and low.y <= high.
 
 // The box that has these two cells as opposite corners, in either order.
 pub fn Rect.between(a: Cell, b: Cell) -> Rect {
+  claim result.low == Cell { x: min(a.x, b.x), y: min(a.y, b.y) }
+  claim result.high == Cell { x: max(a.x, b.x), y: max(a.y, b.y) }
+
   flat_box(cube.Cuboid.between(a.solid(), b.solid()))
 }
 
-pub fn Rect.has(self, cell: Cell) -> Bool { @solid().has(cell.solid()) }
+pub fn Rect.has(self, cell: Cell) -> Bool {
+  claim result == (@low.x <= cell.x <= @high.x and @low.y <= cell.y <= @high.y)
+
+  @solid().has(cell.solid())
+}
+
 pub fn Rect.solid(self) -> cube.Cuboid { cube.Cuboid { low: @low.solid(), high: @high.solid() } }
 
 fn flat_box(box: cube.Cuboid) -> Rect {
@@ -77,7 +97,17 @@ Point is Shown {
   fn text(self) -> Text { "({@x}, {@y})" }
 }
 
-pub fn Cell.center(self) -> Point { flat_point(@solid().center()) }
-pub fn Rect.center(self) -> Point { flat_point(@solid().center()) }
+pub fn Cell.center(self) -> Point {
+  claim result.twelfths() == @exact().times(12)
+
+  flat_point(@solid().center())
+}
+
+pub fn Rect.center(self) -> Point {
+  claim result.twelfths().times(2) == @low.exact().plus(@high.exact()).times(12)
+
+  flat_point(@solid().center())
+}
+
 pub fn Point.solid(self) -> cube.Point { cube.Point { x: @x, y: @y, z: Fraction(0) } }
 fn flat_point(point: cube.Point) -> Point { Point { x: point.x, y: point.y } }

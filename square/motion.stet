@@ -15,11 +15,15 @@ pub fn Orientation.identity() -> Orientation { Orientation { x: :plus_x, y: :plu
 
 // Any number of quarter turns. A negative number turns the other way.
 pub fn Orientation.turn(quarters: Int = 1) -> Orientation {
+  claim every v: Vector { result.image(v) == v.turned(quarters) }
+
   flat_orientation(cube.Orientation.turn(:z, quarters))
 }
 
 // Reverses one axis, and leaves the other alone.
 pub fn Orientation.flip(axis: Axis) -> Orientation {
+  claim every v: Vector { result.image(v) == v.flipped(axis) }
+
   match axis {
     :x => Orientation { x: :minus_x, y: :plus_y }
     :y => Orientation { x: :plus_x, y: :minus_y }
@@ -40,7 +44,12 @@ pub fn Orientation.inverse(self) -> Orientation {
 }
 
 // Whether it makes a mirror image.
-pub fn Orientation.is_flipped(self) -> Bool { @solid().is_flipped() }
+pub fn Orientation.is_flipped(self) -> Bool {
+  // A turn leaves +y a quarter turn on from +x.
+  claim result == (@y.times(1) != @x.times(1).turned(1))
+
+  @solid().is_flipped()
+}
 
 // The motion that turns a box this way, and leaves its low corner on a given cell. Pass the box's
 // own low corner to turn a selection where it stands.
@@ -62,19 +71,31 @@ fn flat_orientation(orientation: cube.Orientation) -> Orientation {
   Orientation { x: flat_direction(orientation.x), y: flat_direction(orientation.y) }
 }
 
-pub fn Motion.identity() -> Motion { Motion { orientation: Orientation.identity() } }
+pub fn Motion.identity() -> Motion {
+  claim every v: Vector { result.image(v) == v }
+
+  Motion { orientation: Orientation.identity() }
+}
 
 pub fn Motion.shift(x: Int, y: Int) -> Motion {
+  claim every v: Vector { result.image(v) == v.plus(Vector { x, y }) }
+
   Motion { orientation: Orientation.identity(), offset: Offset { x, y } }
 }
 
 // Quarter turns about cell (0, 0). A negative number turns the other way.
 pub fn Motion.turn(quarters: Int = 1) -> Motion {
+  claim every v: Vector { result.image(v) == v.turned(quarters) }
+
   Motion { orientation: Orientation.turn(quarters) }
 }
 
 // Negates one coordinate of every cell.
-pub fn Motion.flip(axis: Axis) -> Motion { Motion { orientation: Orientation.flip(axis) } }
+pub fn Motion.flip(axis: Axis) -> Motion {
+  claim every v: Vector { result.image(v) == v.flipped(axis) }
+
+  Motion { orientation: Orientation.flip(axis) }
+}
 
 // Whether it makes a mirror image.
 pub fn Motion.is_flipped(self) -> Bool { @orientation.is_flipped() }
@@ -98,6 +119,14 @@ pub fn Motion.inverse(self) -> Motion fails OutOfRange {
 // The same motion, with another point in place of the center of cell (0, 0). So a turn is about
 // that point, and a flip is across a line through it.
 pub fn Motion.about(self, pivot: Point) -> Motion fails OffGrid | OutOfRange {
+  // The pivot stays where it is, apart from the motion's own shift. That takes this many twelfths.
+  spec needed =
+    @offset.exact().times(12).plus(pivot.twelfths()).minus(@orientation.image(pivot.twelfths()))
+  claim (fails OffGrid {}) == (needed.x % 12 != 0 or needed.y % 12 != 0)
+  claim if succeeds {
+    result.orientation == @orientation and result.offset.exact().times(12) == needed
+  }
+
   claim succeeds == (@solid().about(pivot.solid()) succeeds)
   claim if succeeds { result.solid() == @solid().about(pivot.solid()) }
 
@@ -120,6 +149,8 @@ fn flat_motion(motion: cube.Motion) -> Motion {
 }
 
 pub fn Cell.moved(self, motion: Motion) -> Cell fails OutOfRange {
+  claim succeeds == motion.image(@exact()).fits()
+  claim if succeeds { result.exact() == motion.image(@exact()) }
   claim succeeds == (@solid().moved(motion.solid()) succeeds)
   claim if succeeds { result.solid() == @solid().moved(motion.solid()) }
 
@@ -128,10 +159,17 @@ pub fn Cell.moved(self, motion: Motion) -> Cell fails OutOfRange {
 
 // A shift doesn't change a direction.
 pub fn Direction.moved(self, motion: Motion) -> Direction {
+  claim result.times(1) == motion.orientation.image(@times(1))
+
   flat_direction(@solid().moved(motion.solid()))
 }
 
 pub fn Face.moved(self, motion: Motion) -> Face fails OutOfRange {
+  claim succeeds == (@cell.moved(motion) succeeds)
+  claim if succeeds {
+    result.cell == @cell.moved(motion) and result.side == @side.moved(motion)
+  }
+
   Face { cell: @cell.moved(motion), side: @side.moved(motion) }
 }
 

@@ -41,6 +41,7 @@ Shape is Ordered
 // The cells may come in any order, and may repeat. It fails with OutOfRange if two of them are
 // further apart along an axis than an Int can count, since that shape couldn't stand at the origin.
 pub fn Shape.new(cells: [Cell]) -> Shape fails NoCells | OutOfRange {
+  claim (fails NoCells {}) == cells.is_empty()
   claim succeeds == (cube.Shape(cells.map(cell => cell.solid())) succeeds)
   claim if succeeds {
     every cell in cells { result.solid().cells.has(cell.solid()) }

@@ -8,7 +8,7 @@
 
 pub module
 
-must only panic explicitly
+must not panic
 
 import ./cube
 import ./gridmotion { Fraction, NoCells, OffGrid, OutOfRange }

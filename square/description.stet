@@ -22,6 +22,12 @@ pub table Slope | formula: Str {
 pub data Line { slope: Slope, level: Fraction }
 
 pub fn Motion.describe(self) -> Description {
+  // Carrying it out puts every cell exactly where the motion does.
+  claim every v: Vector { result.takes(v.times(12), @image(v).times(12)) }
+  claim result.is_proper()
+  claim @is_flipped() == (result is :reflection(_) | :glide(_, _))
+
+  proof is_described_in_its_layer(@solid())
   match @solid().describe() {
     :identity => :identity
     :shift(_) => :shift(@offset)
@@ -31,20 +37,38 @@ pub fn Motion.describe(self) -> Description {
     }
     :reflection(mirror) => :reflection(flat_line(mirror))
     :glide(mirror, slide) => :glide(flat_line(mirror), flat_point(slide))
-    :screw(_, _, _) | :inversion(_) | :rotoreflection(_, _) => panic("a flat motion leaves z alone")
+    :screw(_, _, _) | :inversion(_) | :rotoreflection(_, _) => never
   }
 }
 
 fn flat_line(mirror: cube.Plane) -> Line {
+  proved require is_upright(mirror)
+
   slope: Slope = match (mirror.normal.x, mirror.normal.y) {
     (1, 0) => :vertical
     (0, 1) => :horizontal
     (1, -1) => :diagonal
     (1, 1) => :antidiagonal
-    else => panic("a flat motion's mirror is upright, and its normal starts with a positive step")
+    else => never
   }
 
   Line { slope, level: mirror.level }
+}
+
+// A flat motion's mirror stands square to the layer, and its normal starts with a positive step.
+spec fn is_upright(mirror: cube.Plane) -> Bool {
+  mirror.normal.z == 0 and (mirror.normal.x, mirror.normal.y) is (1, _) | (0, 1)
+}
+
+proof fn is_described_in_its_layer(motion: cube.Motion) {
+  require motion.orientation.z == :plus_z, motion.offset.z == 0
+  claim match motion.describe() {
+    :identity | :shift(_) => true
+    :rotation(axis, degrees) => axis.heading.x == 0 and axis.heading.y == 0 and degrees != 120
+    :reflection(mirror) => is_upright(mirror)
+    :glide(mirror, slide) => is_upright(mirror) and slide.z.twelfths == 0
+    :screw(_, _, _) | :inversion(_) | :rotoreflection(_, _) => false
+  }
 }
 
 Description is Shown {

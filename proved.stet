@@ -137,6 +137,18 @@ pub proof fn an_allowed_motion_keeps_the_form(
   }
 }
 
+// A form is the least variant by `<`, which follows the order of the fields. Callers may have saved
+// forms as keys, so this pins that order down.
+pub proof fn forms_are_ordered_by_size_and_then_cells(a: cube.Shape, b: cube.Shape) {
+  require a.is_at_origin(), b.is_at_origin()
+  claim (a < b)
+    == (a.bounds.high < b.bounds.high or (a.bounds.high == b.bounds.high and a.cells < b.cells))
+}
+
+pub proof fn cells_are_ordered_by_x_and_then_y_and_z(a: cube.Cell, b: cube.Cell) {
+  claim (a < b) == ((a.x, a.y, a.z) < (b.x, b.y, b.z))
+}
+
 // The harm to rule out: a left-handed piece is taken for a right-handed one.
 pub proof fn nothing_is_flipped_without_leave(allowed: cube.Allowed, a: cube.Shape, b: cube.Shape) {
   require allowed is :shifts | :upright_turns(_) | :turns
@@ -297,4 +309,14 @@ pub proof fn flat_forms_match_exactly_when_related(
   }
 
   cube.canonical_forms_match_exactly_when_related(allowed.solid(), a.solid(), b.solid())
+}
+
+pub proof fn flat_cells_and_shapes_keep_their_order(
+  a: square.Cell,
+  b: square.Cell,
+  s: square.Shape,
+  t: square.Shape,
+) {
+  claim (a < b) == (a.solid() < b.solid())
+  claim (s < t) == (s.solid() < t.solid())
 }

@@ -287,6 +287,12 @@ proof fn is_among_orientations(shape: Shape, allowed: Allowed, found: [Shape], o
   }
 }
 
+proof fn staying_put_is_a_symmetry(cells: [Cell]) {
+  claim Motion.identity().exact().carries(cells, cells)
+
+  prove every cell in cells { Motion.identity().exact().takes(cell, cell) }
+}
+
 proof fn filtering_adds_no_repeats(allowed: Allowed, all: [Orientation]) {
   require all.all_distinct(each => each)
   claim all.filter(orientation => allowed.permits(orientation)).all_distinct(each => each)

@@ -10,11 +10,13 @@ pub fn Shape.orientations(self, allowed: Allowed) -> List<Shape> {
   }
 
   claim result.all_distinct(each => each)
+  claim result.first() == @oriented(Orientation.identity())
 
   var found = List<Shape>()
   orientations = allowed.orientations()
   for at, orientation in orientations {
     invariant every done in orientations[..at] { found.has(@oriented(done)) }
+    invariant if at == 0 { found.is_empty() } else { found.first() == @oriented(orientations[0]) }
 
     found.push_unique(@oriented(orientation))
   }
@@ -38,13 +40,17 @@ pub fn Shape.symmetries(self, allowed: Allowed) -> List<Motion> fails OutOfRange
     }
   }
 
-  claim if succeeds { result.all_distinct(each => each) }
+  claim if succeeds {
+    result.all_distinct(each => each) and result.first() == Motion.identity()
+  }
+
   claim if fails {
     any move: Move {
       allowed.permits(move.orientation) and move.carries(@cells, @cells) and not move.shift.fits()
     }
   }
 
+  proof staying_put_is_a_symmetry(@cells)
   var found = List<Motion>()
   orientations = allowed.orientations()
   for at, orientation in orientations {
@@ -58,6 +64,8 @@ pub fn Shape.symmetries(self, allowed: Allowed) -> List<Motion> fails OutOfRange
       }
     }
 
+    invariant if at == 0 { found.is_empty() } else { found.first() == Motion.identity() }
+
     if @landing_on(self, orientation) is some(motion) { found.push(motion) }
   }
 
@@ -70,6 +78,10 @@ pub fn Shape.motion_onto(self, target: Shape, allowed: Allowed) -> Motion? fails
   claim if succeeds { (result is not none) == allowed.relates(self, target) }
   claim if succeeds and result is some(motion) {
     allowed.permits(motion.orientation) and motion.exact().carries(@cells, target.cells)
+  }
+
+  claim if succeeds and result is some(motion) and Allowed.shifts.relates(self, target) {
+    motion.orientation == Orientation.identity()
   }
 
   claim if fails {

@@ -133,6 +133,10 @@ pub fn Shape.motion_onto(self, target: Shape, allowed: Allowed) -> Motion? fails
   }
 
   claim if succeeds and result is some(motion) {
+    @solid().motion_onto(target.solid(), allowed.solid()) == motion.solid()
+  }
+
+  claim if succeeds and result is some(motion) {
     allowed.permits(motion.orientation)
       and motion.solid().exact().carries(@solid().cells, target.solid().cells)
   }

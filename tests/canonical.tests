@@ -30,6 +30,16 @@ test "mirror images are the same only if flips are permitted" {
     == right.canonical(:upright_turns_and_flips(:z))
 }
 
+test "a form is the least in size along x, then y, then z, and only then in its cells" {
+  tee = Shape([Cell(0, 0, 0), Cell(1, 0, 0), Cell(2, 0, 0), Cell(1, 1, 0)])
+  expect tee.canonical(:turns).cells == [Cell(0, 0, 0), Cell(0, 0, 1), Cell(0, 0, 2), Cell(0, 1, 1)]
+
+  // As it lies, it has a lesser list of cells than its form does, but it's wider.
+  wide = Shape([Cell(0, 0, 0), Cell(0, 1, 0), Cell(3, 0, 0)])
+  expect wide.canonical(:upright_turns_and_flips(:z)).cells
+    == [Cell(0, 0, 0), Cell(0, 3, 0), Cell(1, 0, 0)]
+}
+
 test "the widest shape has a form" {
   widest = Shape([Cell(Int.min_value(), 5, 5), Cell(-1, 5, 5)])
   expect widest.canonical(:turns_and_flips).cells == [Cell(0, 0, 0), Cell(0, 0, Int.max_value())]

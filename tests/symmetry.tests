@@ -71,3 +71,9 @@ test "a motion whose shift doesn't fit is refused" {
   expect first.motion_onto(last, :shifts) fails OutOfRange {}
   expect first.canonical(:shifts) == last.canonical(:shifts)
 }
+
+test "a shift that doesn't fit is refused, even if a flip would fit" {
+  (first, last) = (Shape([Cell(Int.min_value(), 0, 0)]), Shape([Cell(Int.max_value(), 0, 0)]))
+  expect first.moved(Motion.flip(:x).then(Motion.shift(-1, 0, 0))) == last
+  expect first.motion_onto(last, :turns_and_flips) fails OutOfRange {}
+}

@@ -54,3 +54,10 @@ test "a pivot may be a center or a corner, and for a half turn or a flip, an edg
 }
 
 expect Cell(0, Int.min_value()).moved(Motion.turn()) fails OutOfRange {}
+
+test "a direction's axis and sign say which way it steps" {
+  direction = each(Direction.all)
+  step = if direction.is_positive { 1 } else { -1 }
+  expect Cell(0, 0).neighbor(direction)
+    == if direction.axis == :x { Cell(step, 0) } else { Cell(0, step) }
+}

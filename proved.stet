@@ -42,7 +42,6 @@ pub proof fn an_inverse_puts_faces_and_boxes_back(
     moved.moved(back) == box
   }
 
-  an_inverse_puts_cells_back(motion, face.cell)
   if motion.inverse() returns back
       and box.low.moved(motion) returns a
       and box.high.moved(motion) returns b {

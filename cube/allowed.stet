@@ -36,6 +36,9 @@ pub fn Allowed.orientations(self) -> List<Orientation> {
     and result[0] == Orientation.identity()
     and result.all_distinct(each => each)
 
+  // Without these steps, the search goes through the whole table and is slow.
+  proof every_orientation_is_listed()
+  proof filtering_keeps_the_first(self, all_orientations)
   proof filtering_adds_no_repeats(self, all_orientations)
   all_orientations.filter(orientation => @permits(orientation))
 }

@@ -136,6 +136,8 @@ proof fn relating_adds_up(allowed: Allowed, a: Shape, b: Shape, c: Shape) {
     }
   } by {
     carrying_adds_up(first, next, a.cells, b.cells, c.cells)
+
+    // The two moves in turn are the one that joins the ends.
     relates_by(allowed, first.then(next), a, c)
   }
 }
@@ -289,8 +291,17 @@ proof fn is_among_orientations(shape: Shape, allowed: Allowed, found: [Shape], o
 
 proof fn staying_put_is_a_symmetry(cells: [Cell]) {
   claim Motion.identity().exact().carries(cells, cells)
+}
 
-  prove every cell in cells { Motion.identity().exact().takes(cell, cell) }
+proof fn every_orientation_is_listed() {
+  claim every orientation: Orientation { all_orientations.has(orientation) }
+}
+
+proof fn filtering_keeps_the_first(allowed: Allowed, all: [Orientation]) {
+  require all.size > 0, all[0] == Orientation.identity()
+
+  spec kept = all.filter(orientation => allowed.permits(orientation))
+  claim kept.size > 0 and kept[0] == Orientation.identity()
 }
 
 proof fn filtering_adds_no_repeats(allowed: Allowed, all: [Orientation]) {

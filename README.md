@@ -46,14 +46,40 @@ demo/main.stet is a longer tour, of both grids. Build it with `stet build demo/m
 
 ## What's proved
 These hold on both grids, for every input.
-- A composed motion moves cells, directions, faces, boxes and shapes as its parts do in order, and a motion and its inverse cancel out. That's whenever the motions and the steps fit in an Int.
+
+**Motions**
+- `turn`, `flip` and `shift` go the way that this page says. `about` and `placing` give the exact motion, and `center` the exact point.
+- A composed motion moves cells, directions, faces, boxes and shapes as its parts do in order. A motion's inverse puts each of those back, and the two cancel out.
 - Composing, inverting and moving a cell give the exact answer, and fail only if it doesn't fit.
 - Faces that touch still touch after a motion, and a moved box holds just the cells that it held.
-- Two shapes have the same canonical form exactly when an allowed motion carries one onto the other. Unless flips are permitted, that motion isn't a flip.
-- The lists of symmetries and orientations have every allowed one, once, and nothing else. `motion_onto` gives a motion that works, and gives none only if there is none. It and `symmetries` fail only if one of the motions that they're after has a shift that doesn't fit.
-- Nothing overflows or panics, apart from two checks in the square grid's `describe`, which tests show aren't reached. Writing out a record that breaks its own rule, such as a box with its corners in the wrong order, is a panic in your own code.
+
+**Descriptions**
+- Carrying out a description puts every cell exactly where the motion does, however far away it is, and leaves no choice of where.
+- It's in its plainest form. No shift or slide is by nothing, and a slide runs along its axis or mirror. In space, angles are at most 180 degrees, and a rotation's or a screw's axis is given by its point nearest the origin.
+- It's a reflection, glide, inversion or rotoreflection exactly when the motion makes a mirror image.
+
+**Shapes**
+- A shape has just the cells that it was given, and the smallest box around them. `moved` and `oriented` take each cell where they should.
+- Each `allowed` case permits just the orientations that its name says, and lists each of them once.
+- Two shapes have the same canonical form exactly when an allowed motion carries one onto the other. Unless flips are permitted, that motion isn't a flip. The form is the least variant at the origin, by size and then by cells.
+- The lists of symmetries and orientations have every allowed one, once, and nothing else. They start with the identity, and with the way that the shape lies now.
+- `motion_onto` gives a motion that works, and gives none only if there is none. If a plain shift will do, it never gives another kind. It and `symmetries` fail only if one of the motions that they're after has a shift that doesn't fit.
+
+Nothing in the package overflows or panics.
+
+### Where the proofs stop
+- The laws of composing and inverting speak of answers that are given. If a motion, or a step on the way, doesn't fit in an Int, that call is refused.
+- What a motion or a description means is defined by textbook formulas, in cube/vector.stet and the two geometry.stet files, and the proofs take those on trust. The tests check the answers in other ways: with sines and cosines, by brute-force search, and against the published counts of polyominoes and polycubes.
+- They cover a description as a value, and not its text.
+- They say nothing of time or memory, and no test checks the speeds above.
 
 ## What's only tested
-- Descriptions. Each is carried out with ordinary geometry and compared with its motion, for every orientation.
-- That `turn` and `flip` go the way that this page says, and which orientations each `allowed` case covers. They're compared with textbook formulas, a brute-force search, and the published counts of polyominoes and polycubes.
-- The order of lists, the centers of cells and boxes, and how things print.
+- How descriptions, points, fractions and failures print.
+- That `Fraction.reduced` is in lowest terms, and that `to_float` is close. That the reduced fraction has the same value is proved.
+- A square `Direction`'s `axis` and `is_positive`.
+- That `motion_onto` refuses a shift that doesn't fit, even if a flip would fit.
+
+Neither checked nor promised are the order of symmetries and orientations after the first, and which motion `motion_onto` picks when several turns or flips would do.
+
+## What's checked at run time
+A value that you write out yourself is checked against its type's rule. Breaking one, as with a box whose corners are in the wrong order, or an orientation that uses an axis twice, is a panic in your own code.

@@ -99,6 +99,12 @@ test "a moved shape is matched, and the motion is found" (
   }
 }
 
+test "a far piece's turn is found, whichever way it went" {
+  domino = drawn(["##"]).moved(Motion.shift(5_000_000_000_000_000_000, 0))
+  turn = Motion.turn(each(1, -1))
+  expect domino.motion_onto(domino.moved(turn), :turns) == turn
+}
+
 fn count_polyominoes(largest: Int, allowed: Allowed) -> List<Int> {
   var shapes = Set.of([drawn(["#"])]), counts: List<Int> = [1]
   for _ in 1..largest {

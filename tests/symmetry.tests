@@ -77,3 +77,11 @@ test "a shift that doesn't fit is refused, even if a flip would fit" {
   expect first.moved(Motion.flip(:x).then(Motion.shift(-1, 0, 0))) == last
   expect first.motion_onto(last, :turns_and_flips) fails OutOfRange {}
 }
+
+test "a far piece's turn is found, whichever way it went" {
+  // Either quarter turn would do for a domino, but only one of them has a shift that fits.
+  far = 5_000_000_000_000_000_000
+  domino = Shape([Cell(far, 0, 0), Cell(far + 1, 0, 0)])
+  turn = Motion.turn(:z, each(1, -1))
+  expect domino.motion_onto(domino.moved(turn), :upright_turns(:z)) == turn
+}

@@ -136,6 +136,21 @@ pub proof fn an_allowed_motion_keeps_the_form(
   }
 }
 
+// The harm to rule out: someone moves a piece, and then can't find out how it got there. That
+// leaves out a turn or a flip that a plain shift could have done, since the shift is the answer.
+pub proof fn a_motion_that_was_made_is_found(
+  allowed: cube.Allowed,
+  motion: cube.Motion,
+  shape: cube.Shape,
+) {
+  require allowed.permits(motion.orientation)
+  claim if shape.moved(motion) returns moved
+      and (motion.orientation == cube.Orientation.identity()
+        or not cube.Allowed.shifts.relates(shape, moved)) {
+    shape.motion_onto(moved, allowed) returns some(_)
+  }
+}
+
 // A form is the least variant by `<`, which follows the order of the fields. Callers may have saved
 // forms as keys, so this pins that order down.
 pub proof fn forms_are_ordered_by_size_and_then_cells(a: cube.Shape, b: cube.Shape) {
@@ -308,6 +323,19 @@ pub proof fn flat_forms_match_exactly_when_related(
   }
 
   cube.canonical_forms_match_exactly_when_related(allowed.solid(), a.solid(), b.solid())
+}
+
+pub proof fn a_flat_motion_that_was_made_is_found(
+  allowed: square.Allowed,
+  motion: square.Motion,
+  shape: square.Shape,
+) {
+  require allowed.permits(motion.orientation)
+  claim if shape.moved(motion) returns moved
+      and (motion.orientation == square.Orientation.identity()
+        or not cube.Allowed.shifts.relates(shape.solid(), moved.solid())) {
+    shape.motion_onto(moved, allowed) returns some(_)
+  }
 }
 
 pub proof fn flat_cells_and_shapes_keep_their_order(

@@ -84,13 +84,13 @@ pub fn Shape.motion_onto(self, target: Shape, allowed: Allowed) -> Motion? fails
     motion.orientation == Orientation.identity()
   }
 
-  claim if fails {
-    any move: Move {
-      allowed.permits(move.orientation)
-        and move.carries(@cells, target.cells)
-        and not move.shift.fits()
-    }
+  // It's refused exactly when none of the motions that it may give has a shift that fits.
+  spec wanted = if Allowed.shifts.relates(self, target) { Allowed.shifts } else { allowed }
+  spec one_fits = any motion: Motion {
+    wanted.permits(motion.orientation) and motion.exact().carries(@cells, target.cells)
   }
+
+  claim fails == (allowed.relates(self, target) and not one_fits)
 
   orientations = allowed.orientations()
   for at, orientation in orientations {

@@ -18,5 +18,5 @@
 - A canonical form has the low corner of its bounds at the origin. Of the candidates, it's the one with the least size along x, then y, then z, and then the least list of cells.
 - A list of symmetries starts with the identity, and a list of orientations with the way that the shape lies now.
 - Symmetries are motions, so two may move the shape's own cells alike. A single cell has 8 on the square grid, and 48 on the cubic one.
-- `motion_onto` gives a plain shift if one will do. It fails if the first motion that it finds has a shift that doesn't fit, even if another's would.
+- `motion_onto` gives a plain shift if one will do. If that shift doesn't fit, it fails, even if a turn or a flip would fit. Otherwise it fails only if none of the motions that work fits.
 - In a description, a rotation's or a screw's axis is given by its point nearest the origin. Angles in space are at most 180 degrees, so a turn the other way has its axis reversed.

@@ -63,7 +63,8 @@ These hold on both grids, for every input.
 - Each `allowed` case permits just the orientations that its name says, and lists each of them once.
 - Two shapes have the same canonical form exactly when an allowed motion carries one onto the other. Unless flips are permitted, that motion isn't a flip. The form is the least variant at the origin, by size and then by cells.
 - The lists of symmetries and orientations have every allowed one, once, and nothing else. They start with the identity, and with the way that the shape lies now.
-- `motion_onto` gives a motion that works, and gives none only if there is none. If a plain shift will do, it never gives another kind. It and `symmetries` fail only if one of the motions that they're after has a shift that doesn't fit.
+- `motion_onto` gives a motion that works, and gives none only if there is none. If a plain shift will do, it gives that, or fails if the shift doesn't fit. Otherwise it fails only if none of the motions that work fits.
+- `symmetries` fails only if one of them has a shift that doesn't fit.
 
 Nothing in the package overflows or panics.
 
@@ -77,7 +78,6 @@ Nothing in the package overflows or panics.
 - How descriptions, points, fractions and failures print.
 - That `Fraction.reduced` is in lowest terms, and that `to_float` is close. That the reduced fraction has the same value is proved.
 - A square `Direction`'s `axis` and `is_positive`.
-- That `motion_onto` refuses a shift that doesn't fit, even if a flip would fit.
 
 Neither checked nor promised are the order of symmetries and orientations after the first, and which motion `motion_onto` picks when several turns or flips would do.
 

@@ -73,7 +73,8 @@ pub fn Shape.symmetries(self, allowed: Allowed) -> List<Motion> fails OutOfRange
 }
 
 // An allowed motion that carries this shape onto the target, or none if there isn't one. It's a
-// plain shift if that will do.
+// plain shift if that will do, and fails if that shift doesn't fit. Otherwise it fails only if no
+// motion that works has a shift that fits.
 pub fn Shape.motion_onto(self, target: Shape, allowed: Allowed) -> Motion? fails OutOfRange {
   claim if succeeds { (result is not none) == allowed.relates(self, target) }
   claim if succeeds and result is some(motion) {
@@ -92,15 +93,28 @@ pub fn Shape.motion_onto(self, target: Shape, allowed: Allowed) -> Motion? fails
 
   claim fails == (allowed.relates(self, target) and not one_fits)
 
+  var is_too_far = false
   orientations = allowed.orientations()
   for at, orientation in orientations {
     invariant every move: Move {
-      if orientations[..at].has(move.orientation) { not move.carries(@cells, target.cells) }
+      if orientations[..at].has(move.orientation) and move.carries(@cells, target.cells) {
+        is_too_far and move.orientation != Orientation.identity() and not move.shift.fits()
+      }
     }
 
-    if @landing_on(target, orientation) is some(motion) { return motion }
+    invariant if is_too_far { allowed.relates(self, target) }
+
+    landing = @landing_on(target, orientation) catch e {
+      // Another turn or flip may fit where this one doesn't, but none stands in for a plain shift.
+      if orientation == Orientation.identity() { fail e }
+      is_too_far = true
+      continue
+    }
+
+    if landing is some(motion) { return motion }
   }
 
+  if is_too_far { fail OutOfRange {} }
   none
 }
 

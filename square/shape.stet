@@ -125,7 +125,8 @@ pub fn Shape.symmetries(self, allowed: Allowed) -> List<Motion> fails OutOfRange
 }
 
 // An allowed motion that carries this shape onto the target, or none if there isn't one. It's a
-// plain shift if that will do.
+// plain shift if that will do, and fails if that shift doesn't fit. Otherwise it fails only if no
+// motion that works has a shift that fits.
 pub fn Shape.motion_onto(self, target: Shape, allowed: Allowed) -> Motion? fails OutOfRange {
   claim succeeds == (@solid().motion_onto(target.solid(), allowed.solid()) succeeds)
   claim if succeeds {

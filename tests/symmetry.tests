@@ -85,3 +85,11 @@ test "a far piece's turn is found, whichever way it went" {
   turn = Motion.turn(:z, each(1, -1))
   expect domino.motion_onto(domino.moved(turn), :upright_turns(:z)) == turn
 }
+
+test "a match is refused, and not denied, when every turn that works is too far" {
+  (bottom, top) = (Int.min_value(), Int.max_value())
+  along_x = Shape([Cell(0, 0, bottom), Cell(1, 0, bottom)])
+  along_y = Shape([Cell(0, 0, top), Cell(0, 1, top)])
+  expect along_x.motion_onto(along_y, :upright_turns(:z)) fails OutOfRange {}
+  expect along_x.motion_onto(along_y, :turns) is some(motion) and along_x.moved(motion) == along_y
+}

@@ -27,7 +27,7 @@ demo/main.stet is a longer tour, of both grids. Build it with `stet build demo/m
 |-|-|
 | `Motion.turn(quarters)`, `.flip(axis)`, `.shift(x, y)`, `.identity()` | A basic motion. Turns and flips are about the center of cell (0, 0). |
 | `a.then(b)`, `a.inverse()` | One motion that does `a` and then `b`, or that undoes `a` |
-| `motion.about(point)` | The same motion about another pivot, such as `cell.center()` or `box.center()` |
+| `motion.about(point)` | The same motion with that point, such as `cell.center()` or `box.center()`, in place of the origin |
 | `Orientation.turn().placing(box, corner)` | The motion that turns a box, and leaves its low corner on that cell |
 | `thing.moved(motion)` | A moved `Cell`, `Direction`, `Face`, box or `Shape` |
 | `motion.describe()` | An identity, shift, rotation, reflection or glide, with its exact center or mirror, to match on or print. In space, it may also be a screw, an inversion or a rotoreflection. |
@@ -41,6 +41,7 @@ demo/main.stet is a longer tour, of both grids. Build it with `stet build demo/m
 
 - A positive quarter turn takes +x to +y, which is counterclockwise if y goes up, and clockwise if it goes down. In space, turns follow the right-hand rule.
 - `flip(:x)` negates x. A box includes both of its corners. A cell's center has the cell's coordinates, so its corners are at halves.
+- `about` adds to a pivot that a motion already has, and doesn't replace it. So `Motion.turn().about(a).about(b)` turns about a + b.
 - Coordinates and shifts are any Int. A call whose answer doesn't fit fails with `OutOfRange`, as does a shape whose cells are further apart than an Int can count. `about` fails with `OffGrid` if cells wouldn't land on cells, and `Shape([])` with `NoCells`. All three are in `gridmotion`.
 - A motion takes constant time. The calls on a shape sort its cells at most once for each allowed orientation. A 12-cell flat piece's form takes about 2 microseconds, and a million cells in all 48 orientations about 5 seconds.
 

@@ -26,3 +26,8 @@ test "a quarter turn about the middle of a domino is refused" {
 }
 
 expect Motion.flip(:x).about(Cell(Int.max_value(), 0, 0).center()) fails OutOfRange {}
+
+test "a second pivot adds to the first" {
+  twice = Motion.turn(:z).about(Cell(5, 5, 0).center()).about(Cell(1, 0, 0).center())
+  expect twice == Motion.turn(:z).about(Cell(6, 5, 0).center())
+}

@@ -3,6 +3,9 @@
 ## Open questions
 - **What are the symmetries of a shape with no cells?** Every shift is one, so they can't be listed. For now a shape has at least one cell, and an empty list is refused.
 - **Is turning a flat piece over a flip?** On the square grid it is. On the cubic grid it's a half turn, so there a flat piece equals its mirror image unless the caller keeps it upright.
+- **If the plain shift between two shapes doesn't fit in an Int, may `motion_onto` give a turn or a flip that does?** For now it refuses, so that a turn or a flip always means that no shift would do.
+- **Should a far shape's symmetries be refused?** From about 2^62 cells out, a half turn's or a flip's shift doesn't fit in an Int, and the whole list is refused. Wider shifts would cure that, the question above, and most refusals of `then` and `inverse`, but would change `Offset` for every caller.
+- **Should `about` replace a pivot that a motion already has?** For now it adds to it, which also makes sense for a shift or a glide.
 
 ## Rules that must always hold
 1. Applying a composed motion gives the same as applying its parts in order.

@@ -18,9 +18,11 @@ part cube/direction
 part cube/face
 part cube/geometry
 part cube/geometry_lemmas
+part cube/kind
 part cube/lemmas
 part cube/motion
 part cube/orientation
+part cube/orientation_set
 part cube/point
 part cube/shape
 part cube/symmetry

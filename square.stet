@@ -18,3 +18,4 @@ part square/geometry
 part square/grid
 part square/motion
 part square/shape
+part square/tile

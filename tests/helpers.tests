@@ -51,7 +51,7 @@ fn basic_moves(allowed: Allowed) -> List<Motion> {
 }
 
 // All that some sequence of these moves can do.
-fn generated_by(moves: [Motion]) -> List<Motion> {
+pub fn generated_by(moves: [Motion]) -> List<Motion> {
   var reached: List<Motion> = [Motion.identity()], at = 0
   while at < reached.size {
     for move in moves { reached.push_unique(reached[at].then(move)) }

@@ -1,0 +1,37 @@
+part of square
+
+// A kind of tile, such as stone or an arrow. It has the caller's number, and its own symmetries,
+// which are the orientations that leave it looking the same. Kinds are equal when both of those
+// are.
+pub type Kind { layer: cube.Kind }
+
+Kind is Ordered
+
+// List any of its symmetries, or none. The identity and all their combinations are added.
+pub fn Kind.new(number: Int, symmetries: [Orientation] = []) -> Kind {
+  Kind { layer: cube.Kind(number, symmetries.map(each => each.solid())) }
+}
+
+// These are completed at build time, since a caller may ask for a ready-made kind at every cell.
+const stone = Kind(0, all_orientations)
+const arrow = Kind(0, all_orientations.filter(each => each.x == :plus_x))
+const pipe = Kind(0, all_orientations.filter(each => each.x.axis == :x))
+
+// A kind that looks the same in every orientation, like stone.
+pub fn Kind.plain(number: Int) -> Kind { Kind { layer: stone.layer.numbered(number) } }
+
+// A kind that points to +x until it's turned, like an arrow.
+pub fn Kind.pointing(number: Int) -> Kind { Kind { layer: arrow.layer.numbered(number) } }
+
+// A kind that runs both ways along x until it's turned, like a pipe.
+pub fn Kind.straight(number: Int) -> Kind { Kind { layer: pipe.layer.numbered(number) } }
+
+pub fn Kind.number(self) -> Int { @layer.number() }
+
+// Every orientation that leaves it looking the same, once each. The identity is first.
+pub fn Kind.symmetries(self) -> List<Orientation> {
+  @layer.symmetries().map(each => flat_orientation(each))
+}
+
+// It has just the flat kind's symmetries, so in space even a plain one has a top and a bottom.
+pub fn Kind.solid(self) -> cube.Kind { @layer }

@@ -1,0 +1,40 @@
+import gridmotion/cube { Kind, Motion, Orientation, all_orientations }
+import gridmotion/square
+import ./helpers { generated_by }
+
+test "a kind's symmetries are all that some sequence of the listed ones can do" (
+  number: Int,
+  drawn: List<Orientation>,
+) {
+  // More than a few nearly always make all 48.
+  listed = drawn.first_items(each(1, 2, 3, drawn.size))
+  kind = Kind(number, listed)
+  reached = generated_by(listed.map(orientation => Motion { orientation }))
+  expect Set.of(kind.symmetries()) == Set.of(reached.map(motion => motion.orientation))
+  expect kind.symmetries().size == reached.size and kind.symmetries()[0] == Orientation.identity()
+  expect kind.number() == number and kind == Kind(number, kind.symmetries().reversed())
+}
+
+test "the ready-made kinds have the symmetries that their names say" {
+  orientation = each(all_orientations)
+  expect Kind.plain(1).symmetries().has(orientation)
+  expect Kind.pointing(1).symmetries().has(orientation) == (orientation.x == :plus_x)
+  expect Kind.straight(1).symmetries().has(orientation) == (orientation.x is :plus_x | :minus_x)
+  expect [Kind.plain(7), Kind.pointing(8), Kind.straight(9)].map(k => k.number()) == [7, 8, 9]
+}
+
+expect Kind(1) != Kind(2) and Kind(1) != Kind.plain(1)
+expect Kind(1, [Orientation.turn(:x), Orientation.turn(:z)]).symmetries().size == 24
+
+test "flat kinds are equal when their numbers and completed sets are" {
+  (turn, flip_x, flip_y) =
+    (square.Orientation.turn(), square.Orientation.flip(:x), square.Orientation.flip(:y))
+  expect square.Kind(1, [turn]) == square.Kind(1, [square.Orientation.turn(3)])
+  expect square.Kind(1, [turn]) != square.Kind(2, [turn])
+  expect square.Kind(1, [turn]) != square.Kind.plain(1)
+  expect square.Kind(1, [turn, flip_x]) == square.Kind.plain(1)
+  expect square.Kind(2, [flip_y]) == square.Kind.pointing(2)
+  expect square.Kind(3, [flip_x, flip_y]) == square.Kind.straight(3)
+  expect square.Kind.pointing(-5).number() == -5
+  expect square.Kind.pointing(-5).symmetries() == [square.Orientation.identity(), flip_y]
+}

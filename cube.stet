@@ -26,4 +26,5 @@ part cube/orientation_set
 part cube/point
 part cube/shape
 part cube/symmetry
+part cube/tile
 part cube/vector

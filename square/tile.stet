@@ -35,3 +35,23 @@ pub fn Kind.symmetries(self) -> List<Orientation> {
 
 // It has just the flat kind's symmetries, so in space even a plain one has a top and a bottom.
 pub fn Kind.solid(self) -> cube.Kind { @layer }
+
+// A kind in an orientation. Tiles are equal exactly when they look the same.
+pub type Tile { layer: cube.Tile }
+
+Tile is Ordered
+
+pub fn Tile.new(kind: Kind, orientation: Orientation = Orientation.identity()) -> Tile {
+  Tile { layer: cube.Tile(kind.layer, orientation.solid()) }
+}
+
+pub fn Tile.kind(self) -> Kind { Kind { layer: @layer.kind() } }
+
+// An orientation to draw it in. It's the identity if that will do, and otherwise an unflipped one
+// if any will do.
+pub fn Tile.orientation(self) -> Orientation { flat_orientation(@layer.orientation()) }
+
+pub fn Tile.solid(self) -> cube.Tile { @layer }
+
+// A shift doesn't change a tile.
+pub fn Tile.moved(self, motion: Motion) -> Tile { Tile { layer: @layer.moved(motion.solid()) } }

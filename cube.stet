@@ -23,8 +23,10 @@ part cube/lemmas
 part cube/motion
 part cube/orientation
 part cube/orientation_set
+part cube/pattern
 part cube/point
 part cube/shape
 part cube/symmetry
 part cube/tile
+part cube/tile_list
 part cube/vector

@@ -17,5 +17,6 @@ part square/description
 part square/geometry
 part square/grid
 part square/motion
+part square/pattern
 part square/shape
 part square/tile

@@ -1,6 +1,8 @@
 // What's printed has to say the same as the value, since people work from it.
 import gridmotion { Fraction, NoCells, OffGrid, OutOfRange }
-import gridmotion/cube { Description, Heading, Line, Motion, Offset, Plane, Point }
+import gridmotion/cube {
+  Cell, Description, Heading, Line, Motion, Offset, Plane, Point, TilesClash,
+}
 import gridmotion/square
 
 // Reads the left side of an equation, such as "-x + z", as the multiples of x, y and z.
@@ -84,4 +86,7 @@ test "each failure says what went wrong" {
   expect "{OutOfRange {}}" == "a coordinate or a shift doesn't fit in 64 bits"
   expect "{OffGrid {}}" == "a motion about that point wouldn't take cells to cells"
   expect "{NoCells {}}" == "a shape needs at least one cell"
+  expect "{TilesClash { cell: Cell(3, -4, 5) }}" == "cell (3, -4, 5) was given different tiles"
+  expect "{square.TilesClash { cell: square.Cell(3, 4) }}"
+    == "cell (3, 4) was given different tiles"
 }

@@ -1,0 +1,42 @@
+part of square
+
+// One or more cells, each with a tile. Two patterns are equal when they have equal tiles in the
+// same places.
+pub type Pattern { layer: cube.Pattern }
+
+Pattern is Ordered
+
+// A cell was given two different tiles. If several were, this is the least of them.
+pub data TilesClash { cell: Cell }
+
+TilesClash is Shown {
+  fn text(self) -> LogLine { "cell ({@cell.x}, {@cell.y}) was given different tiles" }
+}
+
+// The entries may come in any order, and may repeat. Cells that can't be a shape are refused as
+// `Shape.new` refuses them, whatever their tiles.
+pub fn Pattern.new(entries: [(Cell, Tile)]) -> Pattern fails NoCells | OutOfRange | TilesClash {
+  solid = entries.map(((cell, tile)) => (cell.solid(), tile.solid()))
+  layer = cube.Pattern(solid) catch cube.TilesClash(clash) {
+    fail TilesClash { cell: flat_cell(clash.cell) }
+  }
+
+  Pattern { layer }
+}
+
+// A copy of its cells, without their tiles.
+pub fn Pattern.shape(self) -> Shape { Shape { layer: @layer.shape() } }
+
+// The smallest box around the cells.
+pub fn Pattern.bounds(self) -> Rect { flat_box(@layer.bounds()) }
+
+// A new list of the cells and their tiles, in order of cell.
+pub fn Pattern.entries(self) -> List<(Cell, Tile)> {
+  @layer.entries().map(((cell, tile)) => (flat_cell(cell), Tile { layer: tile }))
+}
+
+pub fn Pattern.tile_at(self, cell: Cell) -> Tile? {
+  Tile { layer: try @layer.tile_at(cell.solid()) }
+}
+
+pub fn Pattern.solid(self) -> read cube.Pattern { @layer }

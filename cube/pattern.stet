@@ -63,3 +63,24 @@ pub fn Pattern.tile_at(self, cell: Cell) -> Tile? {
   index = @shape.cells.partition_point(other => other < cell)
   if @shape.cells.get(index) == cell { @tiles.at(index) } else { none }
 }
+
+pub fn Pattern.moved(self, motion: Motion) -> Pattern fails OutOfRange {
+  @refilled(motion.orientation, @bounds().moved(motion))
+}
+
+// The pattern turned this way, with the low corner of its bounds at (0, 0, 0).
+pub fn Pattern.oriented(self, orientation: Orientation) -> Pattern {
+  @refilled(orientation, @shape().bounds_when(orientation))
+}
+
+// Turns the cells and their tiles, and puts them in a box that has the size of the turned bounds.
+fn Pattern.refilled(self, orientation: Orientation, bounds: Cuboid) -> Pattern {
+  cells = @shape().cells_placed(orientation, bounds)
+  var spots = List.filled_by(cells.size, i => Spot { cell: cells[i], pick: @tiles.picks[i] })
+  spots.sort()
+  palette = @tiles.palette.map(tile => tile.turned(orientation))
+  Pattern {
+    shape: Frozen.of(Shape { bounds, cells: spots.map(spot => spot.cell) }),
+    tiles: TileList(palette, spots.map(spot => spot.pick)),
+  }
+}

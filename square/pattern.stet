@@ -40,3 +40,12 @@ pub fn Pattern.tile_at(self, cell: Cell) -> Tile? {
 }
 
 pub fn Pattern.solid(self) -> read cube.Pattern { @layer }
+
+pub fn Pattern.moved(self, motion: Motion) -> Pattern fails OutOfRange {
+  Pattern { layer: @layer.moved(motion.solid()) }
+}
+
+// The pattern turned this way, with the low corner of its bounds at (0, 0).
+pub fn Pattern.oriented(self, orientation: Orientation) -> Pattern {
+  Pattern { layer: @layer.oriented(orientation.solid()) }
+}

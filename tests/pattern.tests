@@ -1,6 +1,6 @@
 import gridmotion { NoCells, OutOfRange }
-import gridmotion/cube { Cell, Kind, Pattern, Shape, Tile, TilesClash }
-import ./helpers { SmallCell }
+import gridmotion/cube { Cell, Kind, Motion, Orientation, Pattern, Shape, Tile, TilesClash }
+import ./helpers { SmallCell, SmallMotion }
 import ./pattern_model { TinyBuild, pattern_of }
 
 expect Pattern([]) fails NoCells {}
@@ -40,4 +40,32 @@ test "cells that are too far apart are refused as such, even if tiles clash too"
   low = Cell(0, Int.min_value(), 0)
   expect Pattern([(low, stone), (low, sand), (Cell(0, 0, 0), stone)]) fails OutOfRange {}
   expect Pattern([(low, stone), (Cell(0, -1, 0), sand)]).tile_at(low) == stone
+}
+
+test "a moved pattern has each tile moved" (build: TinyBuild, small: SmallMotion) {
+  pattern = pattern_of(build.entries())
+  moved = pattern.moved(small.motion())
+  expect moved == pattern_of(build.entries().map(entry => entry.moved(small.motion())))
+
+  low = moved.bounds().low
+  expect pattern.oriented(small.orientation) == moved.moved(Motion.shift(-low.x, -low.y, -low.z))
+}
+
+test "a composed motion moves a pattern as its parts do, and its inverse puts it back" (
+  build: TinyBuild,
+  first: SmallMotion,
+  next: SmallMotion,
+) {
+  pattern = pattern_of(build.entries())
+  both = first.motion().then(next.motion())
+  expect pattern.moved(both) == pattern.moved(first.motion()).moved(next.motion())
+  expect pattern.moved(both).moved(both.inverse()) == pattern
+}
+
+test "a pattern can't be moved off the grid, but can be oriented from its very edge" {
+  door = Tile(Kind(1))
+  edge = Pattern([(Cell(Int.min_value(), 0, 0), door)])
+  expect edge.moved(Motion.flip(:x)) fails OutOfRange {}
+  expect edge.oriented(Orientation.flip(:x)).entries()
+    == [(Cell(0, 0, 0), door.moved(Motion.flip(:x)))]
 }

@@ -44,6 +44,10 @@ pub fn Entry.rewritten(self, choice: Int) -> Entry {
   Entry { ..self, orientation: symmetries[choice % symmetries.size].then(@orientation) }
 }
 
+pub fn Entry.moved(self, motion: Motion) -> Entry {
+  Entry { ..self, cell: @cell.moved(motion), orientation: @orientation.then(motion.orientation) }
+}
+
 pub fn pattern_of(entries: [Entry]) -> Pattern {
   Pattern(entries.map(entry => (entry.cell, entry.tile())))
 }

@@ -24,6 +24,7 @@ part cube/motion
 part cube/orientation
 part cube/orientation_set
 part cube/pattern
+part cube/pattern_forms
 part cube/point
 part cube/shape
 part cube/symmetry

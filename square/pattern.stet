@@ -49,3 +49,14 @@ pub fn Pattern.moved(self, motion: Motion) -> Pattern fails OutOfRange {
 pub fn Pattern.oriented(self, orientation: Orientation) -> Pattern {
   Pattern { layer: @layer.oriented(orientation.solid()) }
 }
+
+// The one pattern that stands for all those that an allowed motion can make of this one. It's at
+// the origin, and is the least of them by `<`, which compares their bare shapes first.
+pub fn Pattern.canonical(self, allowed: Allowed) -> Pattern {
+  Pattern { layer: @layer.canonical(allowed.solid()) }
+}
+
+// Each different way that the pattern can lie, at the origin. The first is the way it lies now.
+pub fn Pattern.orientations(self, allowed: Allowed) -> List<Pattern> {
+  @layer.orientations(allowed.solid()).map(layer => Pattern { layer })
+}

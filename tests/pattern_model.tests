@@ -1,7 +1,7 @@
 // A slow, plain model of patterns. It keeps each tile as it was written, and its answers use
 // nothing of the package's code for kinds, tiles, shapes or patterns.
-import gridmotion/cube { Cell, Kind, Motion, Orientation, Pattern, Tile }
-import ./helpers { generated_by }
+import gridmotion/cube { Allowed, Cell, Cuboid, Kind, Motion, Orientation, Pattern, Tile }
+import ./helpers { generated_by, motions_between }
 
 // Two of these share a number, and two share their symmetries.
 pub table Block | number: Int {
@@ -69,4 +69,24 @@ pub fn TinyBuild.all_entries(self) -> List<Entry> {
 pub fn TinyBuild.entries(self) -> List<Entry> {
   var seen = Set<Cell>()
   @all_entries().filter(entry => seen.add(entry.cell))
+}
+
+// The entries, each followed by its copies under a turn or a flip of the tiny space, where there's
+// room. Tiles that are drawn at random seldom have a symmetry, and these often do.
+pub fn TinyBuild.repeated(self, orientation: Orientation) -> List<Entry> {
+  space = Cuboid.between(Cell(0, 0, 0), Cell(1, 1, 1))
+  motions = generated_by([orientation.placing(space, space.low)])
+  var seen = Set<Cell>()
+  @all_entries()
+    .flat_map(entry => motions.map(motion => entry.moved(motion)))
+    .filter(entry => seen.add(entry.cell))
+}
+
+// Every allowed motion that lands each tile on one that looks the same.
+pub fn motions_between_builds(from: [Entry], to: [Entry], allowed: Allowed) -> Set<Motion> {
+  bare = motions_between(from.map(entry => entry.cell), to.map(entry => entry.cell), allowed)
+  bare.filter(motion => from.all(entry => {
+    moved = entry.moved(motion)
+    to.any(target => target.cell == moved.cell and target.looks_like(moved))
+  }))
 }

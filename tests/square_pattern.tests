@@ -34,3 +34,33 @@ test "a pattern is oriented the way that it's asked, and not the way back" {
   expect pattern.oriented(Orientation.turn()).entries()
     == [(Cell(0, 0), arrow(1)), (Cell(0, 1), pipe(1))]
 }
+
+// Four arrows that chase each other.
+fn chase() -> Pattern {
+  Pattern([
+    (Cell(0, 0), arrow(0)),
+    (Cell(1, 0), arrow(1)),
+    (Cell(1, 1), arrow(2)),
+    (Cell(0, 1), arrow(3)),
+  ])
+}
+
+fn domino(left: Int, right: Int) -> Pattern {
+  Pattern([(Cell(0, 0), Tile(Kind.plain(left))), (Cell(1, 0), Tile(Kind.plain(right)))])
+}
+
+test "a chase is the same as its mirror image only if flips are permitted" {
+  expect chase().orientations(:turns).size == 1
+  expect chase().orientations(:turns_and_flips).size == 2
+
+  mirrored = chase().moved(Motion.flip(:x))
+  expect chase().canonical(:turns_and_flips) == mirrored.canonical(:turns_and_flips)
+  expect chase().canonical(:turns) != mirrored.canonical(:turns)
+}
+
+test "a domino shares a form with its reverse only if it may turn" {
+  expect domino(1, 2).canonical(:shifts) != domino(2, 1).canonical(:shifts)
+  expect domino(1, 2).canonical(:turns) == domino(2, 1).canonical(:turns)
+  expect domino(2, 1).canonical(:turns).entries()
+    == [(Cell(0, 0), Tile(Kind.plain(1))), (Cell(0, 1), Tile(Kind.plain(2)))]
+}

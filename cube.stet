@@ -25,6 +25,7 @@ part cube/orientation
 part cube/orientation_set
 part cube/pattern
 part cube/pattern_forms
+part cube/pattern_symmetry
 part cube/point
 part cube/shape
 part cube/symmetry

@@ -75,12 +75,27 @@ pub fn Pattern.oriented(self, orientation: Orientation) -> Pattern {
 
 // Turns the cells and their tiles, and puts them in a box that has the size of the turned bounds.
 fn Pattern.refilled(self, orientation: Orientation, bounds: Cuboid) -> Pattern {
-  cells = @shape().cells_placed(orientation, bounds)
-  var spots = List.filled_by(cells.size, i => Spot { cell: cells[i], pick: @tiles.picks[i] })
+  var spots = List.filled_by(@shape.cells.size, i => Spot {
+    cell: @shape.cells[i].placed(orientation, @shape.bounds, bounds),
+    pick: @tiles.picks[i],
+  })
+
   spots.sort()
   palette = @tiles.palette.map(tile => tile.turned(orientation))
   Pattern {
     shape: Frozen.of(Shape { bounds, cells: spots.map(spot => spot.cell) }),
     tiles: TileList(palette, spots.map(spot => spot.pick)),
+  }
+}
+
+// Where a cell of one box goes, when that box is turned and put in another.
+inline fn Cell.placed(self, orientation: Orientation, from: Cuboid, to: Cuboid) -> Cell {
+  dx = to.low.x - orientation.least_coordinate(:x, from)
+  dy = to.low.y - orientation.least_coordinate(:y, from)
+  dz = to.low.z - orientation.least_coordinate(:z, from)
+  Cell {
+    x: Int(orientation.coordinate(:x, @x, @y, @z) + dx),
+    y: Int(orientation.coordinate(:y, @x, @y, @z) + dy),
+    z: Int(orientation.coordinate(:z, @x, @y, @z) + dz),
   }
 }

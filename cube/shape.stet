@@ -62,7 +62,15 @@ fn Shape.refilled(self, orientation: Orientation, bounds: Cuboid) -> Shape {
   proved require bounds.span() == orientation.image(@bounds.span()).magnitudes()
   claim result.bounds == bounds and move.carries(@cells, result.cells)
 
-  var cells = @cells_placed(orientation, bounds)
+  dx = bounds.low.x - orientation.least_coordinate(:x, @bounds)
+  dy = bounds.low.y - orientation.least_coordinate(:y, @bounds)
+  dz = bounds.low.z - orientation.least_coordinate(:z, @bounds)
+  var cells = @cells.map(cell => Cell {
+    x: Int(orientation.coordinate(:x, cell.x, cell.y, cell.z) + dx),
+    y: Int(orientation.coordinate(:y, cell.x, cell.y, cell.z) + dy),
+    z: Int(orientation.coordinate(:z, cell.x, cell.y, cell.z) + dz),
+  })
+
   prove every i in 0..cells.size { move.takes(@cells[i], cells[i]) }
   prove every j in 0..cells.size {
     every i in 0..j { cells[i] != cells[j] }
@@ -77,20 +85,6 @@ fn Shape.refilled(self, orientation: Orientation, bounds: Cuboid) -> Shape {
 
   proof bounds_follow_cells(move, @cells, @bounds, cells, bounds)
   Shape { bounds, cells }
-}
-
-// Where `refilled` takes each cell, in the order that they have now.
-fn Shape.cells_placed(self, orientation: Orientation, bounds: Cuboid) -> List<Cell> {
-  proved require bounds.span() == orientation.image(@bounds.span()).magnitudes()
-
-  dx = bounds.low.x - orientation.least_coordinate(:x, @bounds)
-  dy = bounds.low.y - orientation.least_coordinate(:y, @bounds)
-  dz = bounds.low.z - orientation.least_coordinate(:z, @bounds)
-  @cells.map(cell => Cell {
-    x: Int(orientation.coordinate(:x, cell.x, cell.y, cell.z) + dx),
-    y: Int(orientation.coordinate(:y, cell.x, cell.y, cell.z) + dy),
-    z: Int(orientation.coordinate(:z, cell.x, cell.y, cell.z) + dz),
-  })
 }
 
 pub proof fn composing_moves_shapes_in_order(first: Motion, next: Motion, shape: Shape) {

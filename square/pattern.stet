@@ -60,3 +60,15 @@ pub fn Pattern.canonical(self, allowed: Allowed) -> Pattern {
 pub fn Pattern.orientations(self, allowed: Allowed) -> List<Pattern> {
   @layer.orientations(allowed.solid()).map(layer => Pattern { layer })
 }
+
+// Every allowed motion that carries the pattern onto itself where it stands. The identity is first.
+pub fn Pattern.symmetries(self, allowed: Allowed) -> List<Motion> fails OutOfRange {
+  @layer.symmetries(allowed.solid()).map(motion => flat_motion(motion))
+}
+
+// An allowed motion that carries this pattern onto the target, or none if there isn't one. It's a
+// plain shift if that will do, and fails if that shift doesn't fit. Otherwise it fails only if no
+// motion that works has a shift that fits.
+pub fn Pattern.motion_onto(self, target: Pattern, allowed: Allowed) -> Motion? fails OutOfRange {
+  flat_motion(try @layer.motion_onto(target.layer, allowed.solid()))
+}

@@ -1,4 +1,4 @@
-import gridmotion { NoCells }
+import gridmotion { NoCells, OutOfRange }
 import gridmotion/square { Cell, Kind, Motion, Orientation, Pattern, Rect, Shape, Tile, TilesClash }
 
 fn arrow(quarters: Int) -> Tile { Tile(Kind.pointing(1), Orientation.turn(quarters)) }
@@ -63,4 +63,23 @@ test "a domino shares a form with its reverse only if it may turn" {
   expect domino(1, 2).canonical(:turns) == domino(2, 1).canonical(:turns)
   expect domino(2, 1).canonical(:turns).entries()
     == [(Cell(0, 0), Tile(Kind.plain(1))), (Cell(0, 1), Tile(Kind.plain(2)))]
+}
+
+test "a chase has half of its bare shape's symmetries" {
+  expect chase().symmetries(:turns_and_flips).size == 4
+  expect chase().shape().symmetries(:turns_and_flips).size == 8
+}
+
+test "it takes a half turn to reverse a domino" {
+  expect domino(1, 2).motion_onto(domino(2, 1), :shifts) is none
+  expect domino(1, 2).motion_onto(domino(2, 1), :turns) is some(motion)
+    and "{motion.describe()}" == "rotation by 2 quarters about (1/2, 0)"
+}
+
+test "a far pattern's symmetries are refused only if one of its own doesn't fit" {
+  far = Cell(4_611_686_018_427_387_904, 0)
+  outward = Pattern([(far, arrow(0))])
+  expect outward.symmetries(:turns_and_flips) == [Motion.identity(), Motion.flip(:y)]
+  expect outward.shape().symmetries(:turns_and_flips) fails OutOfRange {}
+  expect Pattern([(far, arrow(1))]).symmetries(:turns_and_flips) fails OutOfRange {}
 }

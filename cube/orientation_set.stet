@@ -16,9 +16,8 @@ const by_rank: List<Orientation> = all_orientations.sorted_by(orientation => ori
 type OrientationSet { bits: u64 = 0 }
 OrientationSet is Ordered
 
-fn OrientationSet.has(self, orientation: Orientation) -> Bool {
-  ((@bits >> orientation.rank()) & 1) == 1
-}
+fn OrientationSet.has(self, orientation: Orientation) -> Bool { @has_rank(orientation.rank()) }
+fn OrientationSet.has_rank(self, rank: Rank) -> Bool { (@bits >> rank) & 1 == 1 }
 
 fn OrientationSet.add(edit self, orientation: Orientation) { @bits |= u64(1) << orientation.rank() }
 

@@ -7,10 +7,13 @@ pub type Tile { kind: Kind, rank: Rank }
 Tile is Ordered
 
 pub fn Tile.new(kind: Kind, orientation: Orientation = Orientation.identity()) -> Tile {
-  back = orientation.inverse()
-  rank = by_rank.find_where(each => kind.symmetries.has(each.then(back))) else never
+  rank = detours[orientation.rank()].find_where(each => kind.symmetries.has_rank(each)) else never
   Tile { kind, rank: u8(rank) }
 }
+
+// By ranks, `detours[a][b]` followed by `a` is `b`. It's a table since a caller makes a tile for
+// each cell.
+const detours: List<List<Rank>> = by_rank.map(a => by_rank.map(b => b.then(a.inverse()).rank()))
 
 pub fn Tile.kind(self) -> Kind { @kind }
 

@@ -1,5 +1,5 @@
 # gridmotion
-Exact quarter turns, flips and whole-cell shifts of square and cubic grids, for tile editors, block games and packing tools. Any sequence of moves collapses into one `Motion`, which acts on cells, directions, faces, boxes and shapes, and can say what it amounts to. Shapes have canonical forms, symmetries and distinct orientations.
+Exact quarter turns, flips and whole-cell shifts of square and cubic grids, for tile editors, block games and packing tools. Any sequence of moves collapses into one `Motion`, which acts on cells, directions, faces, boxes and shapes, and can say what it amounts to. Shapes have canonical forms, symmetries and distinct orientations. So do [patterns](#patterns), whose cells hold tiles that turn with them.
 
 Add it to your program with `stet add PATH_TO_THIS_FOLDER acme/gridmotion`, where `acme` is a scope of your choice.
 
@@ -44,6 +44,50 @@ demo/main.stet is a longer tour, of both grids. Build it with `stet build demo/m
 - `about` adds to a pivot that a motion already has, and doesn't replace it. So `Motion.turn().about(a).about(b)` turns about a + b.
 - Coordinates and shifts are any Int. A call whose answer doesn't fit fails with `OutOfRange`, as does a shape whose cells are further apart than an Int can count. `about` fails with `OffGrid` if cells wouldn't land on cells, and `Shape([])` with `NoCells`. All three are in `gridmotion`.
 - A motion takes constant time. The calls on a shape sort its cells at most once for each allowed orientation. A 12-cell flat piece's form takes about 2 microseconds, and a million cells in all 48 orientations about 5 seconds.
+
+## Patterns
+A pattern is a shape with a tile in each cell, such as an editor's stamp or a build in a block game. When it moves, its arrows, pipes and stairs turn with it.
+
+```stet
+import acme/gridmotion/square { Cell, Kind, Motion, Orientation, Pattern, Tile }
+
+fn main() {
+  (stone, arrow) = (Kind.plain(1), Kind.pointing(2))
+
+  // A stone, and beside it an arrow that points to +y.
+  stamp = Pattern([(Cell(5, 5), Tile(stone)), (Cell(6, 5), Tile(arrow, Orientation.turn()))])
+
+  // Turn it in place. The arrow is now at (5, 6), and points to -x.
+  turned = stamp.moved(Orientation.turn().placing(stamp.bounds(), stamp.bounds().low))
+  Console.print("{turned.tile_at(Cell(5, 6)) == Tile(arrow, Orientation.turn(2))}")  // true
+
+  // No turn makes its mirror image, so the two are the same only if flips are permitted.
+  mirrored = stamp.moved(Motion.flip(:x))
+  Console.print("{stamp.canonical(:turns) == mirrored.canonical(:turns)}")  // false
+  Console.print("{stamp.canonical(:turns_and_flips) == mirrored.canonical(:turns_and_flips)}")  // true
+}
+```
+
+| Call, on either grid | What it gives |
+|-|-|
+| `Kind(number, symmetries)` | A kind of tile, with a number of your choice. List any orientations that leave it looking the same, or none, and the identity and all their combinations are added. Read it by `number()` and `symmetries()`. |
+| `Kind.plain(number)`, `.pointing(number)`, `.straight(number)` | A kind like stone, an arrow that points to +x, or a pipe that runs along x |
+| `Tile(kind, orientation)` | A kind in an orientation, or unturned if you give none. Read it by `kind()` and `orientation()`. |
+| `Pattern(entries)` | One or more `(cell, tile)` pairs, in any order. Read it by `entries()`, which are in order of cell, `tile_at(cell)`, `bounds()` and `shape()`. |
+| `tile.moved(motion)`, `pattern.moved(motion)` | A moved tile or pattern |
+| `pattern.oriented(orientation)` | The pattern turned that way, with its low corner at the origin |
+| `pattern.canonical`, `.orientations`, `.symmetries`, `.motion_onto` | The same as for a shape, except that every tile has to land as an equal tile |
+
+- Kinds are equal when their numbers and completed symmetries are, tiles when they look the same, and patterns when they have equal tiles in the same places. All three can be keys.
+- A tile's `orientation()` is one to draw it in, and may not be the one that you gave. It's the first that looks the same, in the order below. So it's the identity if that will do, and otherwise unflipped if any will do.
+- `Pattern` fails with `NoCells` or `OutOfRange` where `Shape` would. Otherwise it fails with `TilesClash` if a cell is given different tiles. That failure is in the grid's own module, and its `cell` is the least such cell.
+- With a million cells and 40 kinds, a call takes up to about 4 times the time and 3 times the memory that it does on the bare shape. The exception is a `motion_onto` that needs a turn where a shift would do for the bare shape. That takes little more than turning the pattern once, but about 8 times as long as finding the shift. slow/million.stet prints the timings.
+
+### The order that breaks ties
+A pattern's canonical form is its least variant at the origin, by `<`.
+- **Patterns** go by their bare shapes, so a form's bare shape is the bare shape's form. Then they go by the sorted list of the different tiles that they use, and then by their tiles in order of cell. Lists compare as words do in a dictionary.
+- **Tiles** go by their kind's number, then its symmetries, and then their `orientation()`. Of two sets of symmetries, the greater has the last orientation that isn't in both.
+- **Orientations** have the unflipped ones first. Then they go by where they take +x, and then +y, in the order +x, -x, +y, -y, +z, -z.
 
 ## What's proved
 These hold on both grids, for every input.

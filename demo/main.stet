@@ -1,6 +1,8 @@
-// A short tour: an editor's moves, a puzzle piece, and a block that has a left and a right hand.
+// A short tour: an editor's moves, a puzzle piece, a stamp, and a block that has two hands.
 import gridmotion/cube
-import gridmotion/square { Cell, Face, Motion, Orientation, Rect, Shape }
+import gridmotion/square {
+  Allowed, Cell, Face, Kind, Motion, Orientation, Pattern, Rect, Shape, Tile,
+}
 
 fn edit_a_room() {
   room = Rect.between(Cell(10, 20), Cell(13, 21))
@@ -41,6 +43,49 @@ fn print_side_by_side(shapes: [Shape]) {
   }
 }
 
+fn turn_a_stamp() {
+  (wall, arrow) = (Tile(Kind.plain(1)), Kind.pointing(2))
+  stamp = Pattern([
+    (Cell(10, 20), wall),
+    (Cell(11, 20), Tile(arrow)),
+    (Cell(11, 21), Tile(arrow, Orientation.turn())),
+  ])
+
+  box = stamp.bounds()
+  turned = stamp.moved(Orientation.turn().placing(box, box.low))
+  mirrored = stamp.moved(Orientation.flip(:x).placing(box, box.low))
+  Console.print("\nA stamp, the same one turned in place, and its mirror image:")
+  for y in reverse box.low.y..=box.high.y {
+    Console.print([stamp, turned, mirrored].map(each => row_of(each, y)).join("    "))
+  }
+
+  for allowed in [Allowed.turns, Allowed.turns_and_flips] {
+    is_same = stamp.canonical(allowed) == mirrored.canonical(allowed)
+    Console.print(
+      "With {allowed}, its mirror image is {if is_same { "the same" } else { "another" }} stamp."
+    )
+  }
+}
+
+// Draws one row of a stamp of walls and arrows, with y going up.
+fn row_of(stamp: Pattern, y: Int) -> Text {
+  var row = ""
+  for x in stamp.bounds().low.x..=stamp.bounds().high.x {
+    row.add(match stamp.tile_at(Cell(x, y)) {
+      none => "."
+      some(tile) if tile.kind().number() == 1 => "#"
+      some(tile) => match tile.orientation().x {
+        :plus_x => ">"
+        :minus_x => "<"
+        :plus_y => "^"
+        :minus_y => "v"
+      }
+    })
+  }
+
+  row
+}
+
 fn compare_hands() {
   left =
     cube.Shape([cube.Cell(0, 0, 0), cube.Cell(1, 0, 0), cube.Cell(1, 1, 0), cube.Cell(1, 1, 1)])
@@ -57,5 +102,6 @@ fn compare_hands() {
 fn main() {
   edit_a_room()
   turn_a_piece()
+  turn_a_stamp()
   compare_hands()
 }

@@ -30,5 +30,6 @@ part cube/point
 part cube/shape
 part cube/symmetry
 part cube/tile
+part cube/tile_lemmas
 part cube/tile_list
 part cube/vector

@@ -347,3 +347,23 @@ pub proof fn flat_cells_and_shapes_keep_their_order(
   claim (a < b) == (a.solid() < b.solid())
   claim (s < t) == (s.solid() < t.solid())
 }
+
+pub proof fn flat_kinds_are_equal_by_number_and_symmetries(a: square.Kind, b: square.Kind) {
+  claim (a == b) == (a.number() == b.number() and a.symmetries() == b.symmetries())
+
+  if a.number() == b.number() and a.symmetries() == b.symmetries() {
+    cube.kinds_are_equal_by_number_and_symmetries(a.solid(), b.solid())
+  }
+}
+
+pub proof fn flat_tiles_are_equal_exactly_when_alike(
+  kind: square.Kind,
+  a: square.Orientation,
+  other: square.Kind,
+  b: square.Orientation,
+) {
+  claim (square.Tile(kind, a) == square.Tile(other, b))
+    == (kind == other and kind.solid().looks_alike(a.solid(), b.solid()))
+
+  cube.tiles_are_equal_exactly_when_alike(kind.solid(), a.solid(), other.solid(), b.solid())
+}

@@ -6,6 +6,8 @@ type Rank = u8 where it < 48
 // Its place in a fixed order: unflipped ones first, then by where they take +x, and then +y. So the
 // identity's is 0. Canonical forms depend on this order, and callers may have saved those.
 fn Orientation.rank(self) -> Rank {
+  claim (result == 0) == (self == Orientation.identity()) and (result >= 24) == @is_flipped()
+
   // Only four directions are left for +y, since it can't share an axis with +x.
   y = if Int(@y) > Int(@x) { Int(@y) - 2 } else { Int(@y) }
   u8(Int(@is_flipped()) * 24 + Int(@x) * 4 + y)
@@ -14,21 +16,72 @@ fn Orientation.rank(self) -> Rank {
 const by_rank: List<Orientation> = all_orientations.sorted_by(orientation => orientation.rank())
 
 type OrientationSet { bits: u64 = 0 }
+  claim @bits < 1 << 48
+
 OrientationSet is Ordered
 
 fn OrientationSet.has(self, orientation: Orientation) -> Bool { @has_rank(orientation.rank()) }
 fn OrientationSet.has_rank(self, rank: Rank) -> Bool { (@bits >> rank) & 1 == 1 }
 
-fn OrientationSet.add(edit self, orientation: Orientation) { @bits |= u64(1) << orientation.rank() }
+fn OrientationSet.add(edit self, orientation: Orientation) {
+  claim every other: Orientation {
+    @has(other) == ((old self).has(other) or other == orientation)
+  } by {
+    ranks_name_orientations(other)
+    ranks_name_orientations(orientation)
+  }
 
-fn OrientationSet.list(self) -> List<Orientation> { by_rank.filter(each => @has(each)) }
+  claim @bits >= old @bits
+
+  @bits |= u64(1) << orientation.rank()
+}
+
+fn OrientationSet.list(self) -> List<Orientation> {
+  claim every orientation: Orientation { result.has(orientation) == @has(orientation) } by {
+    ranks_name_orientations(orientation)
+  }
+
+  claim result.all_distinct(each => each)
+  claim if @has(Orientation.identity()) { result.first() == Orientation.identity() }
+
+  proof listing_keeps_the_order(self, by_rank)
+  by_rank.filter(each => @has(each))
+}
+
+// Whether it has the identity, and every combination of its members.
+spec fn OrientationSet.is_complete(self) -> Bool {
+  opaque
+  @has(Orientation.identity()) and every first: Orientation {
+    every next: Orientation {
+      if @has(first) and @has(next) { @has(first.then(next)) }
+    }
+  }
+}
+
+spec fn OrientationSet.is_within(self, other: OrientationSet) -> Bool {
+  every orientation: Orientation {
+    if @has(orientation) { other.has(orientation) }
+  }
+}
 
 // The identity, these orientations, and all their combinations.
 fn OrientationSet.generated_by(listed: [Orientation]) -> OrientationSet {
+  claim result.is_complete() and every each in listed { result.has(each) }
+  claim every other: OrientationSet {
+    if other.is_complete() and listed.all(each => other.has(each)) { result.is_within(other) }
+  }
+
   var found = OrientationSet {}
   found.add(Orientation.identity())
   for orientation in listed { found.add(orientation) }
   loop {
+    invariant found.has(Orientation.identity()) and every each in listed { found.has(each) }
+    invariant every other: OrientationSet {
+      if other.is_complete() and listed.all(each => other.has(each)) { found.is_within(other) }
+    }
+
+    decreases (1 << 48) - found.bits
+
     grown = found.with_pairs_combined()
     if grown == found { return found }
     found = grown
@@ -36,10 +89,40 @@ fn OrientationSet.generated_by(listed: [Orientation]) -> OrientationSet {
 }
 
 fn OrientationSet.with_pairs_combined(self) -> OrientationSet {
+  claim @is_within(result) and result.bits >= @bits
+  claim every first: Orientation {
+    every next: Orientation {
+      if @has(first) and @has(next) { result.has(first.then(next)) }
+    }
+  }
+
+  claim every other: OrientationSet {
+    if other.is_complete() and @is_within(other) { result.is_within(other) }
+  }
+
   var grown = self
   members = @list()
-  for first in members {
-    for next in members { grown.add(first.then(next)) }
+  for i, first in members {
+    invariant every a in members[..i] {
+      every b in members { grown.has(a.then(b)) }
+    }
+
+    invariant every other: OrientationSet {
+      if other.is_complete() and @is_within(other) { grown.is_within(other) }
+    }
+
+    for j, next in members {
+      invariant every a in members[..i] {
+        every b in members { grown.has(a.then(b)) }
+      }
+
+      invariant every b in members[..j] { grown.has(first.then(b)) }
+      invariant every other: OrientationSet {
+        if other.is_complete() and @is_within(other) { grown.is_within(other) }
+      }
+
+      grown.add(first.then(next))
+    }
   }
 
   grown

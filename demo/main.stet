@@ -56,7 +56,7 @@ fn turn_a_stamp() {
   mirrored = stamp.moved(Orientation.flip(:x).placing(box, box.low))
   Console.print("\nA stamp, the same one turned in place, and its mirror image:")
   for y in reverse box.low.y..=box.high.y {
-    Console.print([stamp, turned, mirrored].map(each => row_of(each, y)).join("    "))
+    Console.print("{row_of(stamp, y)}    {row_of(turned, y)}    {row_of(mirrored, y)}")
   }
 
   for allowed in [Allowed.turns, Allowed.turns_and_flips] {

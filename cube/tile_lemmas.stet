@@ -1,0 +1,208 @@
+// The laws of kinds and tiles, and the steps behind their claims.
+part of cube
+
+pub proof fn kinds_are_equal_by_number_and_symmetries(a: Kind, b: Kind) {
+  require a.number() == b.number()
+  require every each: Orientation { a.has_symmetry(each) == b.has_symmetry(each) }
+  claim a == b
+
+  prove every rank: Rank { a.symmetries.has_rank(rank) == b.symmetries.has_rank(rank) } by {
+    every_rank_is_used(rank)
+    prove a.has_symmetry(by_rank[rank]) == b.has_symmetry(by_rank[rank])
+  }
+
+  ranks_settle_a_set(a.symmetries, b.symmetries)
+}
+
+pub proof fn tiles_are_equal_exactly_when_alike(
+  kind: Kind,
+  a: Orientation,
+  other: Kind,
+  b: Orientation,
+) {
+  claim (Tile(kind, a) == Tile(other, b)) == (kind == other and kind.looks_alike(a, b))
+
+  (s, t) = (Tile(kind, a), Tile(kind, b))
+  every_rank_is_used(s.rank)
+  every_rank_is_used(t.rank)
+  looking_alike_is_an_equivalence(kind, s.orientation(), a, b)
+  looking_alike_is_an_equivalence(kind, s.orientation(), b, t.orientation())
+  looking_alike_is_an_equivalence(kind, t.orientation(), b, s.orientation())
+}
+
+pub proof fn a_tile_moves_the_same_however_it_was_written(
+  kind: Kind,
+  written: Orientation,
+  motion: Motion,
+) {
+  claim Tile(kind, written).moved(motion) == Tile(kind, written.then(motion.orientation))
+
+  (drawn, turn) = (Tile(kind, written).orientation(), motion.orientation)
+  turning_keeps_looks(kind, drawn, written, turn)
+  tiles_are_equal_exactly_when_alike(kind, drawn.then(turn), kind, written.then(turn))
+}
+
+proof fn turns_of_a_tile_add_up(tile: Tile, first: Orientation, next: Orientation) {
+  claim tile.turned(first).turned(next) == tile.turned(first.then(next))
+
+  a_tile_moves_the_same_however_it_was_written(tile.kind, tile.orientation().then(first), Motion {
+    orientation: next,
+  })
+
+  composing_is_associative(tile.orientation(), first, next)
+}
+
+pub proof fn a_tile_turns_back(tile: Tile, turn: Orientation) {
+  claim tile.turned(turn).turned(turn.inverse()) == tile
+
+  turns_of_a_tile_add_up(tile, turn, turn.inverse())
+  orientations_cancel(turn)
+  an_unturned_tile_stays(tile)
+}
+
+proof fn an_unturned_tile_stays(tile: Tile) {
+  claim tile.turned(Orientation.identity()) == tile
+
+  again = Tile(tile.kind, tile.orientation())
+  orientations_cancel(tile.orientation())
+  every_rank_is_used(tile.rank)
+  every_rank_is_used(again.rank)
+  looking_alike_is_an_equivalence(
+    tile.kind,
+    again.orientation(),
+    tile.orientation(),
+    tile.orientation(),
+  )
+}
+
+spec fn Kind.is_first_alike(self, rank: Rank) -> Bool {
+  opaque
+  every other: Orientation {
+    if @looks_alike(other, by_rank[rank]) { rank <= other.rank() }
+  }
+}
+
+proof fn looking_alike_is_an_equivalence(
+  kind: Kind,
+  a: Orientation,
+  b: Orientation,
+  c: Orientation,
+) {
+  claim kind.looks_alike(a, a) and kind.looks_alike(a, b) == kind.looks_alike(b, a)
+  claim if kind.looks_alike(a, b) { kind.looks_alike(a, c) == kind.looks_alike(b, c) }
+
+  orientations_cancel(a)
+  looks_alike_by_a_detour(kind, a, a)
+  looking_alike_goes_back(kind, a, b)
+  looking_alike_goes_back(kind, b, a)
+  looking_alike_adds_up(kind, a, b, c)
+  looking_alike_adds_up(kind, b, a, c)
+}
+
+proof fn looking_alike_adds_up(kind: Kind, a: Orientation, b: Orientation, c: Orientation) {
+  claim if kind.looks_alike(a, b) and kind.looks_alike(b, c) { kind.looks_alike(a, c) }
+
+  looks_alike_by_a_detour(kind, a, b)
+  looks_alike_by_a_detour(kind, b, c)
+  symmetries_combine(kind, a.then(b.inverse()), b.then(c.inverse()))
+  composing_is_associative(a.then(b.inverse()), b.then(c.inverse()), c)
+}
+
+proof fn looking_alike_goes_back(kind: Kind, a: Orientation, b: Orientation) {
+  claim if kind.looks_alike(a, b) { kind.looks_alike(b, a) }
+
+  detour = a.then(b.inverse())
+  looks_alike_by_a_detour(kind, a, b)
+  symmetries_go_back(kind, detour)
+  composing_is_associative(detour.inverse(), detour, b)
+  orientations_cancel(detour)
+  orientations_cancel(b)
+}
+
+proof fn turning_keeps_looks(kind: Kind, a: Orientation, b: Orientation, turn: Orientation) {
+  require kind.looks_alike(a, b)
+  claim kind.looks_alike(a.then(turn), b.then(turn))
+
+  looks_alike_by_a_detour(kind, a, b)
+  composing_is_associative(a.then(b.inverse()), b, turn)
+}
+
+proof fn looks_alike_by_a_detour(kind: Kind, a: Orientation, b: Orientation) {
+  claim a.then(b.inverse()).then(b) == a
+  claim kind.looks_alike(a, b) == kind.has_symmetry(a.then(b.inverse()))
+
+  prove every detour: Orientation { (detour.then(b) == a) == (detour == a.then(b.inverse())) } by {
+    composing_is_associative(detour, b, b.inverse())
+    composing_is_associative(a, b.inverse(), b)
+    orientations_cancel(a)
+    orientations_cancel(b)
+    orientations_cancel(detour)
+  }
+}
+
+proof fn a_detour_says_what_looks_alike(
+  table: Detours,
+  kind: Kind,
+  rank: Rank,
+  orientation: Orientation,
+) {
+  claim kind.symmetries.has_rank(table.rows[orientation.rank()][rank])
+    == kind.looks_alike(by_rank[rank], orientation)
+
+  ranks_name_orientations(orientation)
+  looks_alike_by_a_detour(kind, by_rank[rank], orientation)
+}
+
+pub proof fn symmetries_combine(kind: Kind, first: Orientation, next: Orientation) {
+  claim if kind.has_symmetry(first) and kind.has_symmetry(next) {
+    kind.has_symmetry(first.then(next))
+  }
+}
+
+// Doing any orientation four or six times undoes it, so its inverse is among its combinations.
+proof fn symmetries_go_back(kind: Kind, once: Orientation) {
+  claim if kind.has_symmetry(once) { kind.has_symmetry(once.inverse()) }
+
+  twice = once.then(once)
+  thrice = twice.then(once)
+  prove once.inverse() == thrice or once.inverse() == thrice.then(twice)
+  symmetries_combine(kind, once, once)
+  symmetries_combine(kind, twice, once)
+  symmetries_combine(kind, thrice, twice)
+}
+
+proof fn composing_is_associative(a: Orientation, b: Orientation, c: Orientation) {
+  claim a.then(b).then(c) == a.then(b.then(c))
+}
+
+proof fn orientations_cancel(a: Orientation) {
+  claim a.then(a.inverse()) == Orientation.identity()
+    and a.inverse().then(a) == Orientation.identity()
+  claim a.then(Orientation.identity()) == a and Orientation.identity().then(a) == a
+}
+
+proof fn ranks_name_orientations(orientation: Orientation) {
+  claim by_rank[orientation.rank()] == orientation
+}
+
+proof fn every_rank_is_used(rank: Rank) { claim by_rank[rank].rank() == rank }
+
+proof fn ranks_settle_a_set(a: OrientationSet, b: OrientationSet) {
+  require every rank: Rank { a.has_rank(rank) == b.has_rank(rank) }
+  claim a == b
+
+  if a != b {
+    rank = (a.bits ^ b.bits).trailing_zeros()
+    prove rank < 48 and a.has_rank(u8(rank)) != b.has_rank(u8(rank))
+  }
+}
+
+proof fn listing_keeps_the_order(set: OrientationSet, all: [Orientation]) {
+  require all.all_distinct(each => each)
+
+  spec kept = all.filter(each => set.has(each))
+  claim kept.all_distinct(each => each)
+  claim if all.size > 0 and set.has(all[0]) { kept.size > 0 and kept[0] == all[0] }
+
+  if all.size > 0 { listing_keeps_the_order(set, all[..all.size - 1]) }
+}

@@ -25,7 +25,9 @@ part cube/orientation
 part cube/orientation_set
 part cube/pattern
 part cube/pattern_forms
+part cube/pattern_lemmas
 part cube/pattern_symmetry
+part cube/pattern_terms
 part cube/point
 part cube/shape
 part cube/symmetry

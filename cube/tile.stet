@@ -59,8 +59,14 @@ pub fn Tile.orientation(self) -> Orientation {
 }
 
 // A shift doesn't change a tile.
-pub fn Tile.moved(self, motion: Motion) -> Tile { @turned(motion.orientation) }
+pub fn Tile.moved(self, motion: Motion) -> Tile {
+  claim motion.orientation.takes(self, result)
+
+  @turned(motion.orientation)
+}
 
 fn Tile.turned(self, orientation: Orientation) -> Tile {
+  claim orientation.takes(self, result)
+
   Tile(@kind, @orientation().then(orientation))
 }

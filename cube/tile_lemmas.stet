@@ -52,7 +52,7 @@ proof fn turns_of_a_tile_add_up(tile: Tile, first: Orientation, next: Orientatio
   composing_is_associative(tile.orientation(), first, next)
 }
 
-pub proof fn a_tile_turns_back(tile: Tile, turn: Orientation) {
+proof fn a_tile_turns_back(tile: Tile, turn: Orientation) {
   claim tile.turned(turn).turned(turn.inverse()) == tile
 
   turns_of_a_tile_add_up(tile, turn, turn.inverse())

@@ -4,14 +4,63 @@ part of cube
 // this is small, and only those few have to be turned. The palette is in order and has no spare
 // tiles, so that equal lists have equal fields.
 type TileList { palette: List<Tile>, picks: List<u32> }
+  claim every j in 0..@palette.size {
+    every i in 0..j { @palette[i] < @palette[j] }
+  }
+  claim picks_every_place(@picks, @palette.size)
 
 TileList is Ordered
 
 // The tiles at these places in a palette, which may be in any order.
 fn TileList.new(palette: [Tile], picks: [u32]) -> TileList {
+  proved require palette.all_distinct(tile => tile), picks_every_place(picks, palette.size)
+  claim result.picks.size == picks.size
+    and every i in 0..picks.size { result.at(i) == palette[picks[i]] }
+
   sorted = palette.sorted()
-  places = palette.map(tile => u32(sorted.partition_point(other => other < tile)))
-  TileList { palette: sorted, picks: picks.map(pick => places[pick]) }
+  prove every j in 0..sorted.size {
+    every i in 0..j { sorted[i] != sorted[j] }
+  }
+
+  prove every j in 0..sorted.size {
+    every i in 0..j { sorted[i] < sorted[j] }
+  }
+
+  places = palette.map(tile => place_of(tile, sorted))
+  prove every i in 0..palette.size { places[i] < sorted.size and sorted[places[i]] == palette[i] }
+  repicked = picks.map(pick => places[pick])
+  prove every place in 0..sorted.size {
+    any pick in repicked { pick == place }
+  } by {
+    if palette.find(sorted[place]) is some(was)
+        and picks.find_where(pick => pick == was) is some(i) {
+      prove repicked[i] == place
+    }
+  }
+
+  TileList { palette: sorted, picks: repicked }
 }
 
-fn TileList.at(self, index: Int) -> Tile { @palette[@picks[index]] }
+fn place_of(tile: Tile, sorted: [Tile]) -> u32 {
+  proved require sorted.has(tile), sorted.size <= 1 << 32
+  proved require every j in 0..sorted.size {
+    every i in 0..j { sorted[i] < sorted[j] }
+  }
+
+  claim result < sorted.size and sorted[result] == tile
+
+  u32(sorted.partition_point(other => other < tile))
+}
+
+fn TileList.at(self, index: Int) -> Tile {
+  proved require 0 <= index < @picks.size
+
+  @palette[@picks[index]]
+}
+
+// Whether they pick each place in a palette of this size, and no other.
+spec fn picks_every_place(picks: [u32], size: Int) -> Bool {
+  size <= 1 << 32 and (every pick in picks { pick < size }) and every place in 0..size {
+    any pick in picks { pick == place }
+  }
+}

@@ -3,6 +3,7 @@ part of square
 // One or more cells, each with a tile. Two patterns are equal when they have equal tiles in the
 // same places.
 pub type Pattern { layer: cube.Pattern }
+  claim is_a_layer(@layer)
 
 Pattern is Ordered
 
@@ -16,38 +17,74 @@ TilesClash is Shown {
 // The entries may come in any order, and may repeat. Cells that can't be a shape are refused as
 // `Shape.new` refuses them, whatever their tiles.
 pub fn Pattern.new(entries: [(Cell, Tile)]) -> Pattern fails NoCells | OutOfRange | TilesClash {
+  spec given = entries.map(entry => (entry.0.solid(), entry.1.solid()))
+  claim (fails NoCells {}) == entries.is_empty()
+  claim (fails OutOfRange {}) == (cube.Pattern(given) fails OutOfRange {})
+  claim if fails TilesClash(clash) {
+    cube.Pattern(given) fails cube.TilesClash(same) and same.cell == clash.cell.solid()
+  }
+
+  claim if succeeds { result.solid() == cube.Pattern(given) }
+
   solid = entries.map(((cell, tile)) => (cell.solid(), tile.solid()))
   layer = cube.Pattern(solid) catch cube.TilesClash(clash) {
     fail TilesClash { cell: flat_cell(clash.cell) }
+  }
+
+  prove every entry in solid { lies_flat(entry.1) }
+  prove every i, cell in layer.shape().cells { lies_flat(layer.tile(i)) } by {
+    prove solid.has((cell, layer.tile(i)))
   }
 
   Pattern { layer }
 }
 
 // A copy of its cells, without their tiles.
-pub fn Pattern.shape(self) -> Shape { Shape { layer: @layer.shape() } }
+pub fn Pattern.shape(self) -> Shape {
+  claim result.solid() == @solid().shape()
+
+  Shape { layer: @layer.shape() }
+}
 
 // The smallest box around the cells.
-pub fn Pattern.bounds(self) -> Rect { flat_box(@layer.bounds()) }
+pub fn Pattern.bounds(self) -> Rect {
+  claim result.solid() == @solid().bounds()
+
+  flat_box(@layer.bounds())
+}
 
 // A new list of the cells and their tiles, in order of cell.
 pub fn Pattern.entries(self) -> List<(Cell, Tile)> {
+  claim result.map(entry => (entry.0.solid(), entry.1.solid())) == @solid().entries()
+
   @layer.entries().map(((cell, tile)) => (flat_cell(cell), Tile { layer: tile }))
 }
 
 pub fn Pattern.tile_at(self, cell: Cell) -> Tile? {
+  claim result?.solid() == @solid().tile_at(cell.solid())
+
   Tile { layer: try @layer.tile_at(cell.solid()) }
 }
 
 pub fn Pattern.solid(self) -> read cube.Pattern { @layer }
 
 pub fn Pattern.moved(self, motion: Motion) -> Pattern fails OutOfRange {
-  Pattern { layer: @layer.moved(motion.solid()) }
+  claim succeeds == (@solid().moved(motion.solid()) succeeds)
+  claim if succeeds { result.solid() == @solid().moved(motion.solid()) }
+
+  layer = @layer.moved(motion.solid())
+  proof tiles_stay_flat(motion.solid().exact(), @layer, layer)
+  Pattern { layer }
 }
 
 // The pattern turned this way, with the low corner of its bounds at (0, 0).
 pub fn Pattern.oriented(self, orientation: Orientation) -> Pattern {
-  Pattern { layer: @layer.oriented(orientation.solid()) }
+  claim result.solid() == @solid().oriented(orientation.solid())
+
+  layer = @layer.oriented(orientation.solid())
+  spec move = cube.Move.placing(orientation.solid(), @layer.bounds(), layer.bounds().low.exact())
+  proof tiles_stay_flat(move, @layer, layer)
+  Pattern { layer }
 }
 
 // The one pattern that stands for all those that an allowed motion can make of this one. It's at
@@ -71,4 +108,29 @@ pub fn Pattern.symmetries(self, allowed: Allowed) -> List<Motion> fails OutOfRan
 // motion that works has a shift that fits.
 pub fn Pattern.motion_onto(self, target: Pattern, allowed: Allowed) -> Motion? fails OutOfRange {
   flat_motion(try @layer.motion_onto(target.layer, allowed.solid()))
+}
+
+spec fn is_a_layer(pattern: cube.Pattern) -> Bool {
+  pattern.bounds().low.z == 0 and pattern.bounds().high.z == 0 and has_flat_tiles(pattern)
+}
+
+spec fn has_flat_tiles(pattern: cube.Pattern) -> Bool {
+  opaque
+  every i in 0..pattern.shape().cells.size { lies_flat(pattern.tile(i)) }
+}
+
+proof fn tiles_stay_flat(move: cube.Move, flat: cube.Pattern, other: cube.Pattern) {
+  require has_flat_tiles(flat), move.orientation.z == :plus_z, move.carries_pattern(flat, other)
+  claim has_flat_tiles(other)
+
+  prove every j, target in other.shape().cells { lies_flat(other.tile(j)) } by {
+    if flat.shape().cells.find_where(cell => move.takes(cell, target)) is some(i) {
+      a_tile_stays_flat(move.orientation, flat.tile(i), other.tile(j))
+    }
+  }
+}
+
+proof fn a_tile_stays_flat(orientation: cube.Orientation, flat: cube.Tile, other: cube.Tile) {
+  require lies_flat(flat), orientation.z == :plus_z, orientation.takes(flat, other)
+  claim lies_flat(other)
 }

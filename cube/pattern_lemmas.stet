@@ -1,0 +1,195 @@
+// The laws of patterns, and the steps behind their claims.
+part of cube
+
+pub proof fn patterns_are_equal_by_cells_and_tiles(a: Pattern, b: Pattern) {
+  require a.shape() == b.shape(), every i in 0..a.shape().cells.size { a.tile(i) == b.tile(i) }
+  claim a == b
+
+  a_palette_has_no_spares(a)
+  a_palette_has_no_spares(b)
+  same_members_sorted(a.tiles.palette, b.tiles.palette, (x, y) => x < y)
+  prove every i in 0..a.tiles.picks.size { a.tiles.picks[i] == b.tiles.picks[i] } by {
+    prove a.tile(i) == b.tile(i)
+  }
+}
+
+proof fn a_palette_has_no_spares(pattern: Pattern) {
+  claim every tile in pattern.tiles.palette {
+    any i in 0..pattern.shape.cells.size { pattern.tile(i) == tile }
+  }
+}
+
+pub proof fn composing_moves_patterns_in_order(first: Motion, next: Motion, pattern: Pattern) {
+  claim if first.then(next) returns both
+      and pattern.moved(first) returns between
+      and between.moved(next) returns end {
+    pattern.moved(both) == end
+  }
+
+  if first.then(next) returns both
+      and pattern.moved(first) returns between
+      and between.moved(next) returns end {
+    carrying_patterns_adds_up(first.exact(), next.exact(), pattern, between, end)
+    prove both.exact() == first.exact().then(next.exact())
+    a_pattern_lands_where_it_is_carried(both, pattern, end)
+  }
+}
+
+pub proof fn an_inverse_puts_patterns_back(motion: Motion, pattern: Pattern) {
+  claim if motion.inverse() returns back and pattern.moved(motion) returns moved {
+    moved.moved(back) == pattern
+  }
+
+  if motion.inverse() returns back and pattern.moved(motion) returns moved {
+    carrying_patterns_goes_back(motion.exact(), pattern, moved)
+    prove back.exact() == motion.exact().inverse()
+    a_pattern_lands_where_it_is_carried(back, moved, pattern)
+  }
+}
+
+proof fn a_pattern_lands_where_it_is_carried(motion: Motion, from: Pattern, to: Pattern) {
+  require motion.exact().carries_pattern(from, to)
+  claim from.moved(motion) == to
+
+  carrying_takes_bounds(motion.exact(), from.shape(), to.shape())
+  a_box_lands_where_it_is_taken(motion, from.bounds(), to.bounds())
+  a_move_makes_one_pattern(motion.exact(), from, from.moved(motion), to)
+}
+
+proof fn a_move_makes_one_pattern(move: Move, from: Pattern, a: Pattern, b: Pattern) {
+  require move.carries_pattern(from, a), move.carries_pattern(from, b)
+  claim a == b
+
+  a_move_has_one_result(move, from.shape(), a.shape(), b.shape())
+  prove every j, target in a.shape.cells { a.tile(j) == b.tile(j) } by {
+    if from.shape.cells.find_where(cell => move.takes(cell, target)) is some(i) {
+      prove move.orientation.takes(from.tile(i), a.tile(j))
+      prove move.orientation.takes(from.tile(i), b.tile(j))
+    }
+  }
+
+  patterns_are_equal_by_cells_and_tiles(a, b)
+}
+
+proof fn carrying_patterns_adds_up(first: Move, next: Move, a: Pattern, b: Pattern, c: Pattern) {
+  require first.carries_pattern(a, b), next.carries_pattern(b, c)
+  claim first.then(next).carries_pattern(a, c)
+
+  both = first.then(next)
+  carrying_adds_up(first, next, a.shape.cells, b.shape.cells, c.shape.cells)
+  prove every i, x in a.shape.cells {
+    every k, z in c.shape.cells {
+      if both.takes(x, z) { both.orientation.takes(a.tile(i), c.tile(k)) }
+    }
+  } by {
+    if b.shape.cells.find_where(y => first.takes(x, y)) is some(j) {
+      the_last_step_is_left(first, next, x, b.shape.cells[j], z)
+      prove first.orientation.takes(a.tile(i), b.tile(j))
+      prove next.orientation.takes(b.tile(j), c.tile(k))
+      turns_of_a_tile_add_up(a.tile(i), first.orientation, next.orientation)
+    }
+  }
+}
+
+proof fn the_last_step_is_left(first: Move, next: Move, a: Cell, b: Cell, c: Cell) {
+  require first.takes(a, b), first.then(next).takes(a, c)
+  claim next.takes(b, c)
+
+  turning_keeps_sums(next.orientation, first.orientation.image(a.exact()), first.shift)
+  prove next.image(first.image(a.exact())) == c.exact()
+}
+
+proof fn carrying_patterns_goes_back(move: Move, a: Pattern, b: Pattern) {
+  require move.carries_pattern(a, b)
+  claim move.inverse().carries_pattern(b, a)
+
+  back = move.inverse()
+  carrying_goes_back(move, a.shape.cells, b.shape.cells)
+  prove every j, y in b.shape.cells {
+    every i, x in a.shape.cells {
+      if back.takes(y, x) { back.orientation.takes(b.tile(j), a.tile(i)) }
+    }
+  } by {
+    a_step_goes_back(move, x, y)
+    prove move.orientation.takes(a.tile(i), b.tile(j))
+    a_tile_turns_back(a.tile(i), move.orientation)
+  }
+}
+
+// Whether every cell lands on a spot that has its pick, and every spot is landed on in that way.
+spec fn Move.carries_picks(self, from: Pattern, spots: [Spot]) -> Bool {
+  (every i, cell in from.shape.cells {
+    any spot in spots { @takes(cell, spot.cell) and spot.pick == from.tiles.picks[i] }
+  })
+    and every spot in spots {
+      any i, cell in from.shape.cells {
+        @takes(cell, spot.cell) and spot.pick == from.tiles.picks[i]
+      }
+    }
+}
+
+proof fn spots_make_a_shape(
+  move: Move,
+  from: Pattern,
+  spots: [Spot],
+  cells: [Cell],
+  bounds: Cuboid,
+) {
+  require move.carries_picks(from, spots), move.takes_box(from.bounds(), bounds)
+  require cells == spots.map(spot => spot.cell)
+  claim move.carries(from.shape.cells, cells)
+    and bounds.is_tight_around(cells)
+    and bounds.span().fits()
+
+  bounds_follow_cells(move, from.shape.cells, from.bounds(), cells, bounds)
+}
+
+proof fn spots_make_a_tile_list(
+  move: Move,
+  from: Pattern,
+  spots: [Spot],
+  palette: [Tile],
+  picks: [u32],
+) {
+  require move.carries_picks(from, spots), picks == spots.map(spot => spot.pick)
+  require palette.size == from.tiles.palette.size
+  require every i, tile in from.tiles.palette { move.orientation.takes(tile, palette[i]) }
+  claim palette.all_distinct(tile => tile) and picks_every_place(picks, palette.size)
+  claim every i, cell in from.shape.cells {
+    every j, spot in spots {
+      if move.takes(cell, spot.cell) { picks[j] == from.tiles.picks[i] }
+    }
+  }
+
+  prove every j in 0..palette.size {
+    every i in 0..j { palette[i] != palette[j] }
+  } by {
+    a_tile_turns_back(from.tiles.palette[i], move.orientation)
+    a_tile_turns_back(from.tiles.palette[j], move.orientation)
+  }
+
+  prove every a in from.shape.cells {
+    every b in from.shape.cells {
+      every spot in spots {
+        if move.takes(a, spot.cell) and move.takes(b, spot.cell) { a == b }
+      }
+    }
+  } by {
+    keeps_cells_apart(move, a, spot.cell, b, spot.cell)
+  }
+}
+
+// Whether the spots say just what the entries do, and use all of the palette.
+spec fn stand_for(palette: [Tile], spots: [Spot], entries: [(Cell, Tile)]) -> Bool {
+  (every spot in spots {
+    spot.pick < palette.size and entries.has((spot.cell, palette[spot.pick]))
+  })
+    and (every entry in entries {
+      any spot in spots {
+        spot.pick < palette.size and entry == (spot.cell, palette[spot.pick])
+      }
+    })
+    and every place in 0..palette.size {
+      any spot in spots { spot.pick == place }
+    }
+}

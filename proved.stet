@@ -199,6 +199,34 @@ pub proof fn a_description_owns_up_to_a_flip(motion: cube.Motion) {
     == (motion.describe() is :reflection(_) | :glide(_, _) | :inversion(_) | :rotoreflection(_, _))
 }
 
+// The harm to rule out: a build is taken for its mirror image.
+pub proof fn no_pattern_is_flipped_without_leave(
+  allowed: cube.Allowed,
+  a: cube.Pattern,
+  b: cube.Pattern,
+) {
+  require allowed is :shifts | :upright_turns(_) | :turns
+  claim if a.canonical(allowed) == b.canonical(allowed) {
+    any move: cube.Move {
+      not move.orientation.is_flipped() and move.carries_pattern(a, b)
+    }
+  }
+
+  cube.pattern_forms_match_exactly_when_related(allowed, a, b)
+}
+
+// The harm to rule out: someone moves an arrow, and it's drawn pointing at another neighbor.
+pub proof fn an_arrow_is_drawn_the_way_it_points(
+  number: Int,
+  written: cube.Orientation,
+  motion: cube.Motion,
+) {
+  claim cube.Tile(cube.Kind.pointing(number), written).moved(motion).orientation().x
+    == written.x.moved(motion)
+
+  cube.a_tile_moves_the_same_however_it_was_written(cube.Kind.pointing(number), written, motion)
+}
+
 // The same laws on the square grid.
 
 pub proof fn flat_composing_moves_things_in_order(
@@ -366,4 +394,41 @@ pub proof fn flat_tiles_are_equal_exactly_when_alike(
     == (kind == other and kind.solid().looks_alike(a.solid(), b.solid()))
 
   cube.tiles_are_equal_exactly_when_alike(kind.solid(), a.solid(), other.solid(), b.solid())
+}
+
+pub proof fn flat_patterns_move_in_order_and_go_back(
+  first: square.Motion,
+  next: square.Motion,
+  pattern: square.Pattern,
+) {
+  claim if first.then(next) returns both
+      and pattern.moved(first) returns between
+      and between.moved(next) returns end {
+    pattern.moved(both) == end
+  }
+
+  claim if first.inverse() returns back and pattern.moved(first) returns moved {
+    moved.moved(back) == pattern
+  }
+
+  cube.composing_moves_patterns_in_order(first.solid(), next.solid(), pattern.solid())
+  cube.an_inverse_puts_patterns_back(first.solid(), pattern.solid())
+}
+
+pub proof fn flat_pattern_forms_match_exactly_when_related(
+  allowed: square.Allowed,
+  a: square.Pattern,
+  b: square.Pattern,
+) {
+  claim (a.canonical(allowed) == b.canonical(allowed)) == any move: cube.Move {
+    move.orientation.z == :plus_z
+      and (allowed == :turns_and_flips or not move.orientation.is_flipped())
+      and (allowed != :shifts or move.orientation == cube.Orientation.identity())
+      and move.carries_pattern(a.solid(), b.solid())
+  }
+
+  claim a.canonical(allowed).shape() == a.shape().canonical(allowed)
+
+  cube.pattern_forms_match_exactly_when_related(allowed.solid(), a.solid(), b.solid())
+  cube.a_form_has_the_bare_shapes_form(allowed.solid(), a.solid())
 }

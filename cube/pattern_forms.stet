@@ -3,13 +3,31 @@ part of cube
 // The one pattern that stands for all those that an allowed motion can make of this one. It's at
 // the origin, and is the least of them by `<`, which compares their bare shapes first.
 pub fn Pattern.canonical(self, allowed: Allowed) -> Pattern {
+  claim result.shape().is_at_origin() and allowed.relates_patterns(self, result)
+  claim every other: Pattern {
+    if other.shape().is_at_origin() and allowed.relates_patterns(self, other) { result <= other }
+  } by {
+    a_variant_is_an_orientation(allowed, self, other)
+  }
+
   // As with a shape, most orientations lose by their bounds, before any cell is moved.
   orientations = allowed.orientations()
   first = orientations.min_by(orientation => @shape().bounds_when(orientation)) else never
   var best = @oriented(first)
-  for orientation in orientations {
+  for at, orientation in orientations {
+    invariant best.shape().is_at_origin() and allowed.relates_patterns(self, best)
+    invariant every done in orientations[..at] { best <= @oriented(done) }
+    invariant best <= @oriented(first)
+
     if orientation == first or @shape().bounds_when(orientation) > best.bounds() { continue }
     candidate = @oriented(orientation)
+    proof patterns_are_in_one_order(candidate, best, @oriented(first))
+    prove every done in orientations[..at] {
+      if candidate < best { candidate <= @oriented(done) }
+    } by {
+      patterns_are_in_one_order(candidate, best, @oriented(done))
+    }
+
     if candidate < best { best = candidate }
   }
 
@@ -18,8 +36,25 @@ pub fn Pattern.canonical(self, allowed: Allowed) -> Pattern {
 
 // Each different way that the pattern can lie, at the origin. The first is the way it lies now.
 pub fn Pattern.orientations(self, allowed: Allowed) -> List<Pattern> {
+  claim every pattern in result {
+    pattern.shape().is_at_origin() and allowed.relates_patterns(self, pattern)
+  }
+
+  claim every other: Pattern {
+    if other.shape().is_at_origin() and allowed.relates_patterns(self, other) { result.has(other) }
+  } by {
+    a_variant_is_an_orientation(allowed, self, other)
+  }
+
+  claim result.all_distinct(each => each)
+  claim result.first() == @oriented(Orientation.identity())
+
   var found = List<Pattern>()
-  for orientation in allowed.orientations() {
+  orientations = allowed.orientations()
+  for at, orientation in orientations {
+    invariant every done in orientations[..at] { found.has(@oriented(done)) }
+    invariant if at == 0 { found.is_empty() } else { found.first() == @oriented(orientations[0]) }
+
     var pattern = @oriented(orientation)
 
     // A solid block may lie in 48 ways where its bare shape lies in one, so they share their cells.
@@ -31,4 +66,52 @@ pub fn Pattern.orientations(self, allowed: Allowed) -> List<Pattern> {
   }
 
   found
+}
+
+pub proof fn pattern_forms_match_exactly_when_related(allowed: Allowed, a: Pattern, b: Pattern) {
+  claim (a.canonical(allowed) == b.canonical(allowed)) == allowed.relates_patterns(a, b)
+
+  (a_form, b_form) = (a.canonical(allowed), b.canonical(allowed))
+
+  // Related patterns have the same variants, so each one's form is no greater than the other's.
+  if allowed.relates_patterns(a, b) {
+    relating_patterns_goes_back(allowed, a, b)
+    relating_patterns_adds_up(allowed, a, b, b_form)
+    relating_patterns_adds_up(allowed, b, a, a_form)
+    prove a_form <= b_form and b_form <= a_form
+    patterns_are_in_one_order(a_form, b_form, a_form)
+  }
+
+  // Patterns that share a form are joined by going from one to the form, and back to the other.
+  if a_form == b_form {
+    relating_patterns_goes_back(allowed, b, b_form)
+    relating_patterns_adds_up(allowed, a, a_form, b)
+  }
+}
+
+pub proof fn a_form_has_the_bare_shapes_form(allowed: Allowed, pattern: Pattern) {
+  claim pattern.canonical(allowed).shape() == pattern.shape().canonical(allowed)
+
+  (form, bare) = (pattern.canonical(allowed), pattern.shape().canonical(allowed))
+  prove allowed.relates(pattern.shape(), form.shape())
+  prove bare <= form.shape()
+
+  // The move that makes the bare form also makes a pattern, and the form is no greater than that.
+  prove every move: Move {
+    if allowed.permits(move.orientation) and move.carries(pattern.shape.cells, bare.cells) {
+      form.shape() <= bare
+    }
+  } by {
+    rival = pattern.oriented(move.orientation)
+    is_oriented_by(move, pattern.shape(), bare)
+    is_oriented_by(
+      Move.placing(move.orientation, pattern.bounds(), rival.bounds().low.exact()),
+      pattern.shape(),
+      rival.shape(),
+    )
+    prove allowed.relates_patterns(pattern, rival)
+    prove form <= rival
+  }
+
+  shapes_are_in_one_order(bare, form.shape(), bare)
 }

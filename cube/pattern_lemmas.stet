@@ -193,3 +193,59 @@ spec fn stand_for(palette: [Tile], spots: [Spot], entries: [(Cell, Tile)]) -> Bo
       any spot in spots { spot.pick == place }
     }
 }
+
+proof fn relating_patterns_goes_back(allowed: Allowed, a: Pattern, b: Pattern) {
+  require allowed.relates_patterns(a, b)
+  claim allowed.relates_patterns(b, a)
+
+  prove every move: Move {
+    if allowed.permits(move.orientation) and move.carries_pattern(a, b) {
+      allowed.relates_patterns(b, a)
+    }
+  } by {
+    carrying_patterns_goes_back(move, a, b)
+    relates_patterns_by(allowed, move.inverse(), b, a)
+  }
+}
+
+proof fn relating_patterns_adds_up(allowed: Allowed, a: Pattern, b: Pattern, c: Pattern) {
+  require allowed.relates_patterns(a, b), allowed.relates_patterns(b, c)
+  claim allowed.relates_patterns(a, c)
+
+  prove every first: Move {
+    every next: Move {
+      if allowed.permits(first.orientation)
+          and first.carries_pattern(a, b)
+          and allowed.permits(next.orientation)
+          and next.carries_pattern(b, c) {
+        allowed.relates_patterns(a, c)
+      }
+    }
+  } by {
+    carrying_patterns_adds_up(first, next, a, b, c)
+    relates_patterns_by(allowed, first.then(next), a, c)
+  }
+}
+
+proof fn relates_patterns_by(allowed: Allowed, move: Move, a: Pattern, b: Pattern) {
+  require allowed.permits(move.orientation), move.carries_pattern(a, b)
+  claim allowed.relates_patterns(a, b)
+}
+
+proof fn a_variant_is_an_orientation(allowed: Allowed, pattern: Pattern, other: Pattern) {
+  require other.shape().is_at_origin(), allowed.relates_patterns(pattern, other)
+  claim any orientation in allowed.orientations() { other == pattern.oriented(orientation) }
+
+  prove every move: Move {
+    if move.carries_pattern(pattern, other) { other == pattern.oriented(move.orientation) }
+  } by {
+    carrying_takes_bounds(move, pattern.shape(), other.shape())
+    a_move_makes_one_pattern(move, pattern, other, pattern.oriented(move.orientation))
+  }
+}
+
+proof fn patterns_are_in_one_order(a: Pattern, b: Pattern, c: Pattern) {
+  claim if a <= b and b <= c { a <= c }
+  claim (a < b) == not (b <= a)
+  claim if a <= b and b <= a { a == b }
+}

@@ -37,3 +37,10 @@ pub spec fn Move.lands_tiles(self, from: Pattern, to: Pattern) -> Bool {
     }
   }
 }
+
+// Whether an allowed motion carries one pattern onto the other.
+pub spec fn Allowed.relates_patterns(self, from: Pattern, to: Pattern) -> Bool {
+  any move: Move {
+    @permits(move.orientation) and move.carries_pattern(from, to)
+  }
+}

@@ -31,11 +31,7 @@ pub fn Pattern.new(entries: [(Cell, Tile)]) -> Pattern fails NoCells | OutOfRang
     fail TilesClash { cell: flat_cell(clash.cell) }
   }
 
-  prove every entry in solid { lies_flat(entry.1) }
-  prove every i, cell in layer.shape().cells { lies_flat(layer.tile(i)) } by {
-    prove solid.has((cell, layer.tile(i)))
-  }
-
+  proof flat_entries_make_a_layer(solid, layer)
   Pattern { layer }
 }
 
@@ -90,12 +86,20 @@ pub fn Pattern.oriented(self, orientation: Orientation) -> Pattern {
 // The one pattern that stands for all those that an allowed motion can make of this one. It's at
 // the origin, and is the least of them by `<`, which compares their bare shapes first.
 pub fn Pattern.canonical(self, allowed: Allowed) -> Pattern {
-  Pattern { layer: @layer.canonical(allowed.solid()) }
+  claim result.solid() == @solid().canonical(allowed.solid())
+
+  layer = @layer.canonical(allowed.solid())
+  proof stays_a_layer(allowed, @layer, layer)
+  Pattern { layer }
 }
 
 // Each different way that the pattern can lie, at the origin. The first is the way it lies now.
 pub fn Pattern.orientations(self, allowed: Allowed) -> List<Pattern> {
-  @layer.orientations(allowed.solid()).map(layer => Pattern { layer })
+  claim result.map(pattern => pattern.layer) == @solid().orientations(allowed.solid())
+
+  layers = @layer.orientations(allowed.solid())
+  prove every layer in layers { is_a_layer(layer) } by { stays_a_layer(allowed, @layer, layer) }
+  layers.map(layer => Pattern { layer })
 }
 
 // Every allowed motion that carries the pattern onto itself where it stands. The identity is first.
@@ -117,6 +121,30 @@ spec fn is_a_layer(pattern: cube.Pattern) -> Bool {
 spec fn has_flat_tiles(pattern: cube.Pattern) -> Bool {
   opaque
   every i in 0..pattern.shape().cells.size { lies_flat(pattern.tile(i)) }
+}
+
+proof fn flat_entries_make_a_layer(entries: [(cube.Cell, cube.Tile)], pattern: cube.Pattern) {
+  require every entry in entries { entry.0.z == 0 and lies_flat(entry.1) }
+  require every i, cell in pattern.shape().cells { entries.has((cell, pattern.tile(i))) }
+  claim is_a_layer(pattern)
+
+  prove every i, cell in pattern.shape().cells { cell.z == 0 and lies_flat(pattern.tile(i)) } by {
+    prove entries.has((cell, pattern.tile(i)))
+  }
+}
+
+proof fn stays_a_layer(allowed: Allowed, flat: cube.Pattern, other: cube.Pattern) {
+  require is_a_layer(flat),
+    allowed.solid().relates_patterns(flat, other),
+    other.shape().is_at_origin()
+  claim is_a_layer(other)
+
+  stays_flat(allowed, flat.shape(), other.shape())
+  prove every move: cube.Move {
+    if move.orientation.z == :plus_z and move.carries_pattern(flat, other) { has_flat_tiles(other) }
+  } by {
+    tiles_stay_flat(move, flat, other)
+  }
 }
 
 proof fn tiles_stay_flat(move: cube.Move, flat: cube.Pattern, other: cube.Pattern) {

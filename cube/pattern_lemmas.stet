@@ -249,3 +249,48 @@ proof fn patterns_are_in_one_order(a: Pattern, b: Pattern, c: Pattern) {
   claim (a < b) == not (b <= a)
   claim if a <= b and b <= a { a == b }
 }
+
+spec fn are_in_bounds(misses: [Miss], from: Pattern, to: Pattern) -> Bool {
+  opaque
+  every miss in misses { from.bounds().has(miss.from) and to.bounds().has(miss.to) }
+}
+
+proof fn spans_turn_back(orientation: Orientation, from: Cuboid, to: Cuboid) {
+  require to.span() == orientation.image(from.span()).magnitudes()
+  claim from.span() == orientation.inverse().image(to.span()).magnitudes()
+}
+
+// The harm to rule out: a move loses a tile, makes one up, or leaves one facing the old way.
+pub proof fn a_place_keeps_what_it_holds(move: Move, a: Pattern, b: Pattern, from: Cell, to: Cell) {
+  require move.carries_pattern(a, b), move.takes(from, to)
+  claim b.tile_at(to) == a.tile_at(from)?.turned(move.orientation)
+
+  prove every cell in a.shape.cells {
+    every target in b.shape.cells {
+      if move.takes(cell, target) { (cell == from) == (target == to) }
+    }
+  } by {
+    keeps_cells_apart(move, cell, target, from, to)
+  }
+
+  prove a.shape.cells.has(from) == b.shape.cells.has(to)
+
+  if a.shape.cells.find(from) is some(i) and b.shape.cells.find(to) is some(j) {
+    prove move.orientation.takes(a.tile(i), b.tile(j))
+  }
+}
+
+proof fn staying_put_keeps_a_pattern(pattern: Pattern) {
+  claim Motion.identity().exact().carries_pattern(pattern, pattern)
+
+  stay = Motion.identity().exact()
+  staying_put_is_a_symmetry(pattern.shape.cells)
+  prove every i, cell in pattern.shape.cells {
+    every j, target in pattern.shape.cells {
+      if stay.takes(cell, target) { stay.orientation.takes(pattern.tile(i), pattern.tile(j)) }
+    }
+  } by {
+    prove i == j
+    an_unturned_tile_stays(pattern.tile(i))
+  }
+}

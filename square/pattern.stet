@@ -104,14 +104,40 @@ pub fn Pattern.orientations(self, allowed: Allowed) -> List<Pattern> {
 
 // Every allowed motion that carries the pattern onto itself where it stands. The identity is first.
 pub fn Pattern.symmetries(self, allowed: Allowed) -> List<Motion> fails OutOfRange {
-  @layer.symmetries(allowed.solid()).map(motion => flat_motion(motion))
+  claim succeeds == (@solid().symmetries(allowed.solid()) succeeds)
+  claim if succeeds {
+    result.map(motion => motion.solid()) == @solid().symmetries(allowed.solid())
+  }
+
+  motions = @layer.symmetries(allowed.solid())
+  prove every motion in motions { motion.offset.z == 0 } by {
+    cube.carrying_takes_bounds(motion.exact(), @layer.shape(), @layer.shape())
+  }
+
+  motions.map(motion => flat_motion(motion))
 }
 
 // An allowed motion that carries this pattern onto the target, or none if there isn't one. It's a
 // plain shift if that will do, and fails if that shift doesn't fit. Otherwise it fails only if no
 // motion that works has a shift that fits.
 pub fn Pattern.motion_onto(self, target: Pattern, allowed: Allowed) -> Motion? fails OutOfRange {
-  flat_motion(try @layer.motion_onto(target.layer, allowed.solid()))
+  claim succeeds == (@solid().motion_onto(target.solid(), allowed.solid()) succeeds)
+  claim if succeeds {
+    (result is not none) == allowed.solid().relates_patterns(@solid(), target.solid())
+  }
+
+  claim if succeeds and result is some(motion) {
+    @solid().motion_onto(target.solid(), allowed.solid()) == motion.solid()
+  }
+
+  claim if succeeds and result is some(motion) {
+    allowed.permits(motion.orientation)
+      and motion.solid().exact().carries_pattern(@solid(), target.solid())
+  }
+
+  motion = try @layer.motion_onto(target.layer, allowed.solid())
+  proof cube.carrying_takes_bounds(motion.exact(), @layer.shape(), target.layer.shape())
+  flat_motion(motion)
 }
 
 spec fn is_a_layer(pattern: cube.Pattern) -> Bool {

@@ -28,7 +28,6 @@ fn OrientationSet.add(edit self, orientation: Orientation) {
     @has(other) == ((old self).has(other) or other == orientation)
   } by {
     ranks_name_orientations(other)
-    ranks_name_orientations(orientation)
   }
 
   claim @bits >= old @bits
@@ -76,9 +75,6 @@ fn OrientationSet.generated_by(listed: [Orientation]) -> OrientationSet {
   for orientation in listed { found.add(orientation) }
   loop {
     invariant found.has(Orientation.identity()) and every each in listed { found.has(each) }
-    invariant every other: OrientationSet {
-      if other.is_complete() and listed.all(each => other.has(each)) { found.is_within(other) }
-    }
 
     decreases (1 << 48) - found.bits
 
@@ -103,10 +99,6 @@ fn OrientationSet.with_pairs_combined(self) -> OrientationSet {
   var grown = self
   members = @list()
   for i, first in members {
-    invariant every a in members[..i] {
-      every b in members { grown.has(a.then(b)) }
-    }
-
     invariant every other: OrientationSet {
       if other.is_complete() and @is_within(other) { grown.is_within(other) }
     }

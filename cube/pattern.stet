@@ -43,18 +43,8 @@ pub fn Pattern.new(entries: [(Cell, Tile)]) -> Pattern fails NoCells | OutOfRang
   shape = Shape(cells)
   if first_repeated_cell(spots) is some(cell) { fail TilesClash { cell } }
 
-  prove is_ascending(cells)
   proof same_members_sorted(cells, shape.cells, (a, b) => a < b)
-  pattern = Pattern {
-    shape: Frozen.of(shape),
-    tiles: TileList(palette, spots.map(spot => spot.pick)),
-  }
-
-  prove every i, spot in spots {
-    pattern.shape.cells[i] == spot.cell and pattern.tile(i) == palette[spot.pick]
-  }
-
-  pattern
+  Pattern { shape: Frozen.of(shape), tiles: TileList(palette, spots.map(spot => spot.pick)) }
 }
 
 // A cell, and its tile's place in a palette.
@@ -109,10 +99,6 @@ fn first_repeated_cell(spots: [Spot]) -> Cell? {
   }
 
   for i in 1..spots.size {
-    invariant every b in 0..min(i, spots.size) {
-      every a in 0..b { spots[a].cell < spots[b].cell }
-    }
-
     if spots[i - 1].cell == spots[i].cell { return spots[i].cell }
   }
 
@@ -198,8 +184,6 @@ fn Pattern.spots_placed(self, orientation: Orientation, bounds: Cuboid) -> List<
   } by {
     keeps_cells_apart(move, cells[i], spots[i].cell, cells[j], spots[j].cell)
   }
-
-  prove move.carries_picks(self, spots)
 
   spots.sort()
   prove every j in 0..spots.size {

@@ -93,7 +93,8 @@ pub proof fn a_form_has_the_bare_shapes_form(allowed: Allowed, pattern: Pattern)
   claim pattern.canonical(allowed).shape() == pattern.shape().canonical(allowed)
 
   (form, bare) = (pattern.canonical(allowed), pattern.shape().canonical(allowed))
-  prove allowed.relates(pattern.shape(), form.shape())
+
+  // The form's shape is one of the bare shape's variants, and the bare form is the least of those.
   prove bare <= form.shape()
 
   // The move that makes the bare form also makes a pattern, and the form is no greater than that.

@@ -5,17 +5,9 @@ pub proof fn patterns_are_equal_by_cells_and_tiles(a: Pattern, b: Pattern) {
   require a.shape() == b.shape(), every i in 0..a.shape().cells.size { a.tile(i) == b.tile(i) }
   claim a == b
 
-  a_palette_has_no_spares(a)
-  a_palette_has_no_spares(b)
   same_members_sorted(a.tiles.palette, b.tiles.palette, (x, y) => x < y)
   prove every i in 0..a.tiles.picks.size { a.tiles.picks[i] == b.tiles.picks[i] } by {
     prove a.tile(i) == b.tile(i)
-  }
-}
-
-proof fn a_palette_has_no_spares(pattern: Pattern) {
-  claim every tile in pattern.tiles.palette {
-    any i in 0..pattern.shape.cells.size { pattern.tile(i) == tile }
   }
 }
 
@@ -223,7 +215,6 @@ proof fn relating_patterns_adds_up(allowed: Allowed, a: Pattern, b: Pattern, c: 
     }
   } by {
     carrying_patterns_adds_up(first, next, a, b, c)
-    relates_patterns_by(allowed, first.then(next), a, c)
   }
 }
 
@@ -272,8 +263,6 @@ pub proof fn a_place_keeps_what_it_holds(move: Move, a: Pattern, b: Pattern, fro
   } by {
     keeps_cells_apart(move, cell, target, from, to)
   }
-
-  prove a.shape.cells.has(from) == b.shape.cells.has(to)
 
   if a.shape.cells.find(from) is some(i) and b.shape.cells.find(to) is some(j) {
     prove move.orientation.takes(a.tile(i), b.tile(j))

@@ -32,7 +32,6 @@ pub fn Pattern.symmetries(self, allowed: Allowed) -> List<Motion> fails OutOfRan
   var found = List<Motion>(), misses = List<Miss>()
   orientations = allowed.orientations()
   for at, orientation in orientations {
-    invariant are_in_bounds(misses, self, self)
     invariant every motion in found {
       orientations[..at].has(motion.orientation) and motion.exact().carries_pattern(self, self)
     }

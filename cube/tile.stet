@@ -17,7 +17,7 @@ pub fn Tile.new(kind: Kind, orientation: Orientation = Orientation.identity()) -
     a_detour_says_what_looks_alike(detours, kind, rank, orientation)
   }
 
-  proof ranks_name_orientations(orientation)
+  // The search finds something, since the orientation looks like itself.
   proof looking_alike_is_an_equivalence(kind, orientation, orientation, orientation)
   rank =
     detours.rows[orientation.rank()].find_where(each => kind.symmetries.has_rank(each)) else never

@@ -8,10 +8,7 @@ pub proof fn kinds_are_equal_by_number_and_symmetries(a: Kind, b: Kind) {
 
   prove every rank: Rank { a.symmetries.has_rank(rank) == b.symmetries.has_rank(rank) } by {
     every_rank_is_used(rank)
-    prove a.has_symmetry(by_rank[rank]) == b.has_symmetry(by_rank[rank])
   }
-
-  ranks_settle_a_set(a.symmetries, b.symmetries)
 }
 
 pub proof fn tiles_are_equal_exactly_when_alike(
@@ -92,11 +89,8 @@ proof fn looking_alike_is_an_equivalence(
   claim if kind.looks_alike(a, b) { kind.looks_alike(a, c) == kind.looks_alike(b, c) }
 
   orientations_cancel(a)
-  looks_alike_by_a_detour(kind, a, a)
   looking_alike_goes_back(kind, a, b)
-  looking_alike_goes_back(kind, b, a)
   looking_alike_adds_up(kind, a, b, c)
-  looking_alike_adds_up(kind, b, a, c)
 }
 
 proof fn looking_alike_adds_up(kind: Kind, a: Orientation, b: Orientation, c: Orientation) {
@@ -167,8 +161,6 @@ proof fn symmetries_go_back(kind: Kind, once: Orientation) {
   thrice = twice.then(once)
   prove once.inverse() == thrice or once.inverse() == thrice.then(twice)
   symmetries_combine(kind, once, once)
-  symmetries_combine(kind, twice, once)
-  symmetries_combine(kind, thrice, twice)
 }
 
 proof fn composing_is_associative(a: Orientation, b: Orientation, c: Orientation) {
@@ -186,16 +178,6 @@ proof fn ranks_name_orientations(orientation: Orientation) {
 }
 
 proof fn every_rank_is_used(rank: Rank) { claim by_rank[rank].rank() == rank }
-
-proof fn ranks_settle_a_set(a: OrientationSet, b: OrientationSet) {
-  require every rank: Rank { a.has_rank(rank) == b.has_rank(rank) }
-  claim a == b
-
-  if a != b {
-    rank = (a.bits ^ b.bits).trailing_zeros()
-    prove rank < 48 and a.has_rank(u8(rank)) != b.has_rank(u8(rank))
-  }
-}
 
 proof fn listing_keeps_the_order(set: OrientationSet, all: [Orientation]) {
   require all.all_distinct(each => each)

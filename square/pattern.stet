@@ -153,10 +153,6 @@ proof fn flat_entries_make_a_layer(entries: [(cube.Cell, cube.Tile)], pattern: c
   require every entry in entries { entry.0.z == 0 and lies_flat(entry.1) }
   require every i, cell in pattern.shape().cells { entries.has((cell, pattern.tile(i))) }
   claim is_a_layer(pattern)
-
-  prove every i, cell in pattern.shape().cells { cell.z == 0 and lies_flat(pattern.tile(i)) } by {
-    prove entries.has((cell, pattern.tile(i)))
-  }
 }
 
 proof fn stays_a_layer(allowed: Allowed, flat: cube.Pattern, other: cube.Pattern) {

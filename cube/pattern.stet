@@ -192,18 +192,3 @@ fn Pattern.spots_placed(self, orientation: Orientation, bounds: Cuboid) -> List<
 
   spots
 }
-
-// Where a cell of one box goes, when that box is turned and put in another.
-inline fn Cell.placed(self, orientation: Orientation, from: Cuboid, to: Cuboid) -> Cell {
-  proved require from.has(self), to.span() == orientation.image(from.span()).magnitudes()
-  claim to.has(result) and Move.placing(orientation, from, to.low.exact()).takes(self, result)
-
-  dx = to.low.x - orientation.least_coordinate(:x, from)
-  dy = to.low.y - orientation.least_coordinate(:y, from)
-  dz = to.low.z - orientation.least_coordinate(:z, from)
-  Cell {
-    x: Int(orientation.coordinate(:x, @x, @y, @z) + dx),
-    y: Int(orientation.coordinate(:y, @x, @y, @z) + dy),
-    z: Int(orientation.coordinate(:z, @x, @y, @z) + dz),
-  }
-}

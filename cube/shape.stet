@@ -62,15 +62,7 @@ fn Shape.refilled(self, orientation: Orientation, bounds: Cuboid) -> Shape {
   proved require bounds.span() == orientation.image(@bounds.span()).magnitudes()
   claim result.bounds == bounds and move.carries(@cells, result.cells)
 
-  dx = bounds.low.x - orientation.least_coordinate(:x, @bounds)
-  dy = bounds.low.y - orientation.least_coordinate(:y, @bounds)
-  dz = bounds.low.z - orientation.least_coordinate(:z, @bounds)
-  var cells = @cells.map(cell => Cell {
-    x: Int(orientation.coordinate(:x, cell.x, cell.y, cell.z) + dx),
-    y: Int(orientation.coordinate(:y, cell.x, cell.y, cell.z) + dy),
-    z: Int(orientation.coordinate(:z, cell.x, cell.y, cell.z) + dz),
-  })
-
+  var cells = @cells.map(cell => cell.placed(orientation, @bounds, bounds))
   prove every i in 0..cells.size { move.takes(@cells[i], cells[i]) }
   prove every j in 0..cells.size {
     every i in 0..j { cells[i] != cells[j] }

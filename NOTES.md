@@ -31,3 +31,4 @@ None.
 - A motion carries one pattern onto another only if every tile lands as an equal tile.
 - The rules above for a shape's lists and for `motion_onto` hold for a pattern's too. A motion that suits only the bare shape never causes a refusal.
 - The bare shape of a pattern's canonical form is its bare shape's canonical form. Ties are broken by a fixed order, which README.md gives.
+- A square kind keeps just its flat symmetries when `solid()` takes it into space, so there even a plain one has a top and a bottom.

@@ -111,6 +111,15 @@ These hold on both grids, for every input.
 - `motion_onto` gives a motion that works, and gives none only if there is none. If a plain shift will do, it gives that, or fails if the shift doesn't fit. Otherwise it fails only if none of the motions that work fits.
 - `symmetries` fails only if one of them has a shift that doesn't fit.
 
+**Kinds, tiles and patterns**
+- A kind has its number, the identity, the listed symmetries and all their combinations, and no others. The ready-made kinds have just those that keep them plain, pointing or straight. Kinds are equal exactly when their numbers and symmetries are.
+- Tiles are equal exactly when they look the same. Equal tiles are the very same value, so no answer depends on how one was written. The orientation that a tile gives back looks the same, and is the identity or unflipped where that will do.
+- A moved tile has its old orientation followed by the motion's.
+- A pattern has just the tiles that it was given, and `entries` and `tile_at` read them back. It's refused in just the three cases above, and a clash names the least cell. Patterns are equal exactly when they have equal tiles in the same places.
+- `moved` and `oriented` take each cell and tile where they should. A composed motion moves a pattern as its parts do in order, and the inverse puts it back.
+- Two patterns have the same canonical form exactly when an allowed motion carries one onto the other, tiles and all. The form is the least variant at the origin by `<`, and its bare shape is the bare shape's form.
+- What's said above of a shape's lists, `motion_onto` and `symmetries` holds for a pattern's, counting only the motions that land every tile as an equal one.
+
 Nothing in the package overflows or panics.
 
 ### Where the proofs stop
@@ -122,9 +131,10 @@ Nothing in the package overflows or panics.
 ## What's only tested
 - How descriptions, points, fractions and failures print.
 - That `Fraction.reduced` is in lowest terms, and that `to_float` is close. That the reduced fraction has the same value is proved.
+- That `<` on tiles, and on patterns of one shape, is the order that this page gives, and so which of several unflipped or flipped orientations a tile gives back.
 - A square `Direction`'s `axis` and `is_positive`.
 
-Neither checked nor promised are the order of symmetries and orientations after the first, and which motion `motion_onto` picks when several turns or flips would do.
+Neither checked nor promised are the order of a shape's or a pattern's symmetries and orientations after the first, and which motion `motion_onto` picks when several turns or flips would do.
 
 ## What's checked at run time
 A value that you write out yourself is checked against its type's rule. Breaking one, as with a box whose corners are in the wrong order, or an orientation that uses an axis twice, is a panic in your own code.

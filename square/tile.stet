@@ -46,7 +46,11 @@ pub fn Kind.straight(number: Int) -> Kind {
   Kind { layer: pipe.layer.numbered(number) }
 }
 
-pub fn Kind.number(self) -> Int { @layer.number() }
+pub fn Kind.number(self) -> Int {
+  claim result == @solid().number()
+
+  @layer.number()
+}
 
 // Every orientation that leaves it looking the same, once each. The identity is first.
 pub fn Kind.symmetries(self) -> List<Orientation> {

@@ -65,6 +65,7 @@ spec fn OrientationSet.is_within(self, other: OrientationSet) -> Bool {
 
 // The identity, these orientations, and all their combinations.
 fn OrientationSet.generated_by(listed: [Orientation]) -> OrientationSet {
+  claim terminates
   claim result.is_complete() and every each in listed { result.has(each) }
   claim every other: OrientationSet {
     if other.is_complete() and listed.all(each => other.has(each)) { result.is_within(other) }

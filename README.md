@@ -81,7 +81,7 @@ fn main() {
 - Kinds are equal when their numbers and completed symmetries are, tiles when they look the same, and patterns when they have equal tiles in the same places. All three can be keys.
 - A tile's `orientation()` is one to draw it in, and may not be the one that you gave. It's the first that looks the same, in the order below. So it's the identity if that will do, and otherwise unflipped if any will do.
 - `Pattern` fails with `NoCells` or `OutOfRange` where `Shape` would. Otherwise it fails with `TilesClash` if a cell is given different tiles. That failure is in the grid's own module, and its `cell` is the least such cell.
-- With a million cells and 40 kinds, a call takes up to about 4 times the time and 3 times the memory that it does on the bare shape. The exception is a `motion_onto` that needs a turn where a shift would do for the bare shape. That takes little more than turning the pattern once, but about 8 times as long as finding the shift. slow/million.stet prints the timings.
+- With a million cells and 40 kinds, making, moving or searching a pattern takes up to about 4 times the time and 3 times the memory that its bare shape does. The exception is a `motion_onto` that needs a turn where a shift would do for the bare shape. That takes half as long again as turning the pattern once, which is 8 to 10 times as long as finding the shift. slow/million.stet prints the timings.
 
 ### The order that breaks ties
 A pattern's canonical form is its least variant at the origin, by `<`.

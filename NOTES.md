@@ -1,7 +1,7 @@
 # Notes
 
 ## Open questions
-None.
+1. **Is it right to refuse a list whose orientations combine into one that isn't listed?** The ticket on listed orientations doesn't mention such lists, and rules 4 and 9 can't both hold for one. Say that only a quarter turn is listed. An L has to share a form with its quarter turn, and that one with its own, so the L shares a form with its half turn, which no allowed motion makes. Adding the half turn would break rule 9. So I refuse the list when the choice is made, and say what's missing. The catch is that it can't be used for `orientations`, `symmetries` or `motion_onto` either, which could answer. To refuse it only in `canonical` would give that call a failure that present programs don't handle.
 
 ## Rules that must always hold
 1. Applying a composed motion gives the same as applying its parts in order. That includes a pattern, tiles and all.
@@ -12,6 +12,8 @@ None.
 6. A motion does what its description says.
 7. An answer is exact or it's refused. Nothing is rounded or wraps around.
 8. No answer depends on which of several ways I wrote a tile that looks the same.
+9. A piece is never turned or flipped in a way that I didn't list.
+10. A list that allows the same orientations as one of the named choices gives the same answers as that choice.
 
 ## Other rules
 - A shape has at least one cell, and an empty list is refused. Its cells needn't touch, and a cell that's given twice counts once.
@@ -22,6 +24,11 @@ None.
 - A list of symmetries is refused if one of them has a shift that doesn't fit, as happens from about 2^62 cells out.
 - `motion_onto` gives a plain shift if one will do. If that shift doesn't fit, it fails, even if a turn or a flip would fit. Otherwise it fails only if none of the motions that work fits.
 - In a description, a rotation's or a screw's axis is given by its point nearest the origin. Angles in space are at most 180 degrees, so a turn the other way has its axis reversed.
+
+### Listed orientations
+- A list allows its orientations and the identity, each with any shift, and nothing else. So an empty list allows shifts alone.
+- A list is refused exactly when one of its orientations followed by one of them, perhaps the same, is neither listed nor the identity. It's never completed, as a kind's list is.
+- A list's order and repeats make no difference to any answer, or to a refusal.
 
 ### Patterns
 - A kind's symmetries are the identity, those that were listed, and all their combinations. Kinds are equal when their numbers and those sets are, so two kinds may share a number.

@@ -20,6 +20,7 @@ part cube/geometry
 part cube/geometry_lemmas
 part cube/kind
 part cube/lemmas
+part cube/listed
 part cube/motion
 part cube/orientation
 part cube/orientation_set

@@ -1,13 +1,15 @@
 part of cube
 
 // The motions that leave a shape "the same". Shifts are always allowed. The upright cases keep one
-// direction pointing up, as for a crate that's marked "this side up".
+// direction pointing up, as for a crate that's marked "this side up". For any other
+// choice, give your own list to `Allowed.only`.
 pub type Allowed =
   | shifts
   | upright_turns(up: Axis)
   | upright_turns_and_flips(up: Axis)
   | turns
   | turns_and_flips
+  | listed(Listed)
 
 pub fn Allowed.permits(self, orientation: Orientation) -> Bool {
   // The same in terms of what the orientation does. A turn keeps a right hand right.
@@ -18,6 +20,7 @@ pub fn Allowed.permits(self, orientation: Orientation) -> Bool {
     :upright_turns_and_flips(up) => orientation.keeps_heights(up)
     :turns => is_turn
     :turns_and_flips => true
+    :listed(listed) => listed.set.has(orientation)
   }
 
   match self {
@@ -26,10 +29,11 @@ pub fn Allowed.permits(self, orientation: Orientation) -> Bool {
     :upright_turns_and_flips(up) => orientation.keeps(up)
     :turns => not orientation.is_flipped()
     :turns_and_flips => true
+    :listed(listed) => listed.set.has(orientation)
   }
 }
 
-// The 1, 4, 8, 24 or 48 orientations that it permits. The identity is first.
+// The orientations that it permits, once each. The identity is first.
 pub fn Allowed.orientations(self) -> List<Orientation> {
   claim every orientation: Orientation { result.has(orientation) == @permits(orientation) }
   claim result.size > 0

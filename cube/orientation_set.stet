@@ -63,6 +63,13 @@ spec fn OrientationSet.is_within(self, other: OrientationSet) -> Bool {
   }
 }
 
+fn OrientationSet.with_identity(listed: [Orientation]) -> OrientationSet {
+  var set = OrientationSet {}
+  set.add(Orientation.identity())
+  for orientation in listed { set.add(orientation) }
+  set
+}
+
 // The identity, these orientations, and all their combinations.
 fn OrientationSet.generated_by(listed: [Orientation]) -> OrientationSet {
   claim terminates
@@ -71,9 +78,7 @@ fn OrientationSet.generated_by(listed: [Orientation]) -> OrientationSet {
     if other.is_complete() and listed.all(each => other.has(each)) { result.is_within(other) }
   }
 
-  var found = OrientationSet {}
-  found.add(Orientation.identity())
-  for orientation in listed { found.add(orientation) }
+  var found = OrientationSet.with_identity(listed)
   loop {
     invariant found.has(Orientation.identity()) and every each in listed { found.has(each) }
 

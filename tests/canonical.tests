@@ -1,23 +1,25 @@
 import gridmotion/cube { Allowed, Cell, Direction, Motion, Shape, all_orientations }
-import ./helpers { SmallMotion, TinyShape, motions_between }
+import ./helpers { Choice, SmallMotion, TinyShape, motions_between }
 
 test "forms match exactly when a search finds a motion" (
   a: TinyShape,
   b: TinyShape,
-  allowed: Allowed,
+  choice: Choice,
 ) {
+  allowed = choice.allowed()
   is_same = a.shape().canonical(allowed) == b.shape().canonical(allowed)
-  expect is_same == not motions_between(a.cells(), b.cells(), allowed).is_empty()
+  expect is_same == not motions_between(a.cells(), b.cells(), choice).is_empty()
 }
 
 test "a moved shape keeps its form exactly when a search finds a way back" (
   tiny: TinyShape,
   small: SmallMotion,
-  allowed: Allowed,
+  choice: Choice,
 ) {
+  allowed = choice.allowed()
   moved = tiny.shape().moved(small.motion())
   is_same = moved.canonical(allowed) == tiny.shape().canonical(allowed)
-  expect is_same == not motions_between(moved.cells, tiny.cells(), allowed).is_empty()
+  expect is_same == not motions_between(moved.cells, tiny.cells(), choice).is_empty()
 }
 
 test "mirror images are the same only if flips are permitted" {

@@ -24,10 +24,10 @@ pub fn TinyShape.shape(self) -> Shape { Shape(@cells()) }
 
 // Every allowed motion that carries one set of cells onto another, found by trying each way to turn
 // and each place for the first cell to land. It uses nothing of the package's code for shapes.
-pub fn motions_between(from: [Cell], to: [Cell], allowed: Allowed) -> Set<Motion> {
+pub fn motions_between(from: [Cell], to: [Cell], choice: Choice) -> Set<Motion> {
   var found = Set<Motion>()
   targets = Set.of(to)
-  for turn in generated_by(basic_moves(allowed)) {
+  for turn in generated_by(basic_moves(choice)) {
     start = from[0].moved(turn)
     for end in targets {
       motion = turn.then(Motion.shift(end.x - start.x, end.y - start.y, end.z - start.z))
@@ -40,13 +40,35 @@ pub fn motions_between(from: [Cell], to: [Cell], allowed: Allowed) -> Set<Motion
   found
 }
 
-fn basic_moves(allowed: Allowed) -> List<Motion> {
-  match allowed {
+// A choice of allowed motions that can be generated. A list that's drawn at random is nearly always
+// refused, so `listing` stands for all that one or two orientations can do.
+pub type Choice =
+  | shifts
+  | upright_turns(up: Axis)
+  | upright_turns_and_flips(up: Axis)
+  | turns
+  | turns_and_flips
+  | listing(Orientation, Orientation?)
+
+pub fn Choice.allowed(self) -> Allowed {
+  match self {
+    :shifts => :shifts
+    :upright_turns(up) => :upright_turns(up)
+    :upright_turns_and_flips(up) => :upright_turns_and_flips(up)
+    :turns => :turns
+    :turns_and_flips => :turns_and_flips
+    :listing(_, _) => Allowed.only(generated_by(basic_moves(self)).map(each => each.orientation))
+  }
+}
+
+fn basic_moves(choice: Choice) -> List<Motion> {
+  match choice {
     :shifts => []
     :upright_turns(up) => [Motion.turn(up)]
     :upright_turns_and_flips(up) => [Motion.turn(up), Motion.flip(if up == :x { :y } else { :x })]
     :turns => [Motion.turn(:x), Motion.turn(:y)]
     :turns_and_flips => [Motion.turn(:x), Motion.turn(:y), Motion.flip(:x)]
+    :listing(one, other) => [Motion { orientation: one }, Motion { orientation: other else one }]
   }
 }
 

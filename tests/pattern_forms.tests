@@ -1,5 +1,5 @@
 import gridmotion/cube { Allowed, Cell, Kind, Orientation, Pattern, Tile, all_orientations }
-import ./helpers { SmallMotion }
+import ./helpers { Choice, SmallMotion }
 import ./pattern_model { TinyBuild, motions_between_builds, pattern_of }
 
 test "forms match exactly when a search finds a motion" (
@@ -7,28 +7,30 @@ test "forms match exactly when a search finds a motion" (
   repeat: Orientation,
   small: SmallMotion,
   twist: Orientation?,
-  allowed: Allowed,
+  choice: Choice,
 ) {
+  allowed = choice.allowed()
   from = build.repeated(repeat)
   var to = from.map(entry => entry.moved(small.motion()).rewritten(5))
   if twist is some(orientation) { to[0].orientation = orientation }
 
   form = pattern_of(from).canonical(allowed)
   is_same = form == pattern_of(to).canonical(allowed)
-  expect is_same == not motions_between_builds(from, to, allowed).is_empty()
+  expect is_same == not motions_between_builds(from, to, choice).is_empty()
   expect form.shape() == pattern_of(from).shape().canonical(allowed)
 }
 
 test "a pattern's orientations miss none and repeat none" (
   build: TinyBuild,
   repeat: Orientation,
-  allowed: Allowed,
+  choice: Choice,
 ) {
+  allowed = choice.allowed()
   entries = build.repeated(repeat)
   pattern = pattern_of(entries)
   found = pattern.orientations(allowed)
   expect Set.of(found) == Set.of(allowed.orientations().map(way => pattern.oriented(way)))
-  expect found.size * motions_between_builds(entries, entries, allowed).size
+  expect found.size * motions_between_builds(entries, entries, choice).size
     == allowed.orientations().size
   expect found[0] == pattern.oriented(Orientation.identity())
   expect found.min() == pattern.canonical(allowed)

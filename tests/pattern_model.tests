@@ -1,7 +1,7 @@
 // A slow, plain model of patterns. It keeps each tile as it was written, and its answers use
 // nothing of the package's code for kinds, tiles, shapes or patterns.
-import gridmotion/cube { Allowed, Cell, Cuboid, Kind, Motion, Orientation, Pattern, Tile }
-import ./helpers { generated_by, motions_between }
+import gridmotion/cube { Cell, Cuboid, Kind, Motion, Orientation, Pattern, Tile }
+import ./helpers { Choice, generated_by, motions_between }
 
 // Two of these share a number, and two share their symmetries.
 pub table Block | number: Int {
@@ -83,8 +83,8 @@ pub fn TinyBuild.repeated(self, orientation: Orientation) -> List<Entry> {
 }
 
 // Every allowed motion that lands each tile on one that looks the same.
-pub fn motions_between_builds(from: [Entry], to: [Entry], allowed: Allowed) -> Set<Motion> {
-  bare = motions_between(from.map(entry => entry.cell), to.map(entry => entry.cell), allowed)
+pub fn motions_between_builds(from: [Entry], to: [Entry], choice: Choice) -> Set<Motion> {
+  bare = motions_between(from.map(entry => entry.cell), to.map(entry => entry.cell), choice)
   bare.filter(motion => from.all(entry => {
     moved = entry.moved(motion)
     to.any(target => target.cell == moved.cell and target.looks_like(moved))

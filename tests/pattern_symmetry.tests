@@ -1,17 +1,18 @@
 import gridmotion { OutOfRange }
 import gridmotion/cube { Allowed, Cell, Kind, Motion, Orientation, Pattern, Tile, all_orientations }
-import ./helpers { SmallMotion, TinyShape }
+import ./helpers { Choice, SmallMotion, TinyShape }
 import ./pattern_model { TinyBuild, motions_between_builds, pattern_of }
 
 test "a pattern's symmetries are those that a search finds" (
   build: TinyBuild,
   repeat: Orientation,
   small: SmallMotion,
-  allowed: Allowed,
+  choice: Choice,
 ) {
+  allowed = choice.allowed()
   entries = build.repeated(repeat).map(entry => entry.moved(small.motion()))
   symmetries = pattern_of(entries).symmetries(allowed)
-  searched = motions_between_builds(entries, entries, allowed)
+  searched = motions_between_builds(entries, entries, choice)
   expect Set.of(symmetries) == searched and symmetries.size == searched.size
   expect symmetries[0] == Motion.identity()
 }
@@ -21,13 +22,14 @@ test "a motion onto a pattern is found exactly when a search finds one, and a sh
   repeat: Orientation,
   small: SmallMotion,
   twist: Orientation?,
-  allowed: Allowed,
+  choice: Choice,
 ) {
+  allowed = choice.allowed()
   from = build.repeated(repeat)
   var to = from.map(entry => entry.moved(small.motion()).rewritten(3))
   if twist is some(orientation) { to[0].orientation = orientation }
 
-  searched = motions_between_builds(from, to, allowed)
+  searched = motions_between_builds(from, to, choice)
   if pattern_of(from).motion_onto(pattern_of(to), allowed) is some(motion) {
     expect searched.has(motion)
     expect motions_between_builds(from, to, :shifts).all(shift => shift == motion)
@@ -41,8 +43,9 @@ fn stones(cells: [Cell]) -> Pattern { Pattern(cells.map(cell => (cell, Tile(Kind
 test "a pattern of stone has its bare shape's answers and refusals, however far out it is" (
   tiny: TinyShape,
   orientation: Orientation,
-  allowed: Allowed,
+  choice: Choice,
 ) {
+  allowed = choice.allowed()
   places = [Int.min_value(), -(1 << 62), 0, 1 << 62, Int.max_value() - 2]
   for here in places {
     from = tiny.shape().moved(Motion.shift(here, 0, 0))

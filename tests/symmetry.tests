@@ -1,19 +1,21 @@
 import gridmotion { OutOfRange }
 import gridmotion/cube { Allowed, Cell, Motion, Orientation, Shape }
-import ./helpers { SmallMotion, TinyShape, motions_between }
+import ./helpers { Choice, SmallMotion, TinyShape, motions_between }
 
 test "the symmetries are those that a search finds" (
   tiny: TinyShape,
   small: SmallMotion,
-  allowed: Allowed,
+  choice: Choice,
 ) {
+  allowed = choice.allowed()
   shape = tiny.shape().moved(small.motion())
   symmetries = shape.symmetries(allowed)
-  expect Set.of(symmetries) == motions_between(shape.cells, shape.cells, allowed)
+  expect Set.of(symmetries) == motions_between(shape.cells, shape.cells, choice)
   expect symmetries[0] == Motion.identity()
 }
 
-test "orientations times symmetries is the size of the group" (tiny: TinyShape, allowed: Allowed) {
+test "orientations times symmetries is the size of the group" (tiny: TinyShape, choice: Choice) {
+  allowed = choice.allowed()
   shape = tiny.shape()
   orientations = shape.orientations(allowed)
   expect orientations.size * shape.symmetries(allowed).size == allowed.orientations().size
@@ -24,10 +26,11 @@ test "orientations times symmetries is the size of the group" (tiny: TinyShape, 
 test "a motion onto a target is found exactly when a search finds one" (
   tiny: TinyShape,
   small: SmallMotion,
-  allowed: Allowed,
+  choice: Choice,
 ) {
+  allowed = choice.allowed()
   target = tiny.shape().moved(small.motion())
-  searched = motions_between(tiny.cells(), target.cells, allowed)
+  searched = motions_between(tiny.cells(), target.cells, choice)
   if tiny.shape().motion_onto(target, allowed) is some(motion) {
     expect searched.has(motion)
   } else {

@@ -16,6 +16,7 @@ import ./gridmotion { Fraction, NoCells, OffGrid, OutOfRange }
 part square/description
 part square/geometry
 part square/grid
+part square/listed
 part square/motion
 part square/pattern
 part square/shape

@@ -1,6 +1,6 @@
 import gridmotion { NoCells }
 import gridmotion/square {
-  Allowed, Cell, Direction, Motion, Offset, Orientation, Rect, Shape, all_orientations,
+  Allowed, Cell, Direction, Kind, Motion, Offset, Orientation, Rect, Shape, all_orientations,
 }
 
 fn drawn(rows: [Str]) -> Shape {
@@ -41,17 +41,21 @@ test "an oriented shape is the moved one, put back at the origin" {
 test "each choice lists just the orientations that it allows, with the identity first" {
   turns = [0, 1, 2, 3].map(quarters => Orientation.turn(quarters))
   flips = turns.map(turn => turn.then(Orientation.flip(:x)))
-  allowed = each(Allowed.all)
-  expected: List<Orientation> = match allowed {
-    :shifts => [Orientation.identity()]
-    :turns => turns
-    :turns_and_flips => turns + flips
-  }
+  cases: List<(Allowed, List<Orientation>)> = [
+    (:shifts, [Orientation.identity()]),
+    (:turns, turns),
+    (:turns_and_flips, turns + flips),
+  ]
+  (allowed, expected) = each(cases)
 
   listed = allowed.orientations()
   expect Set.of(listed) == Set.of(expected) and listed.size == expected.size
   expect listed[0] == Orientation.identity()
 }
+
+expect Allowed.all().map(named => named.name) == ["shifts", "turns", "turns_and_flips"]
+expect Allowed.all().all(named => Allowed.from_name(named.name) == named)
+expect Allowed.from_name("listed") is none
 
 test "S and Z are the same only if flips are permitted" {
   (s, z) = (drawn([".##", "##."]), drawn(["##.", ".##"]))
@@ -85,8 +89,10 @@ test "a moved shape is matched, and the motion is found" (
   orientation: Orientation,
   dx: i32,
   dy: i32,
-  allowed: Allowed,
+  seeds: List<Orientation>,
 ) {
+  listed = Allowed.only(Kind(1, seeds.first_items(2)).symmetries())
+  allowed = each(Allowed.shifts, Allowed.turns, Allowed.turns_and_flips, listed)
   shape = Shape(cells.map(((x, y)) => Cell(x, y)) + [Cell(0, 0)])
   moved = shape.moved(Motion { orientation, offset: Offset { x: dx, y: dy } })
   is_same = shape.canonical(allowed) == moved.canonical(allowed)

@@ -10,6 +10,18 @@ Listed is Shown {
   fn text(self) -> Text { "{Allowed.listed(self).orientations()}" }
 }
 
+// Programs may save an Allowed, which they could no longer do if one of its cases had no format.
+pub Listed is StandIn {
+  fn stand_in(self) -> List<Orientation> { Allowed.listed(self).orientations() }
+
+  rejection = "must be a list that `Allowed.only` keeps as listed"
+
+  fn from_stand_in(take orientations: List<Orientation>) -> Listed? {
+    allowed = Allowed.only(orientations) catch _ { return none }
+    if allowed is :listed(listed) { listed } else { none }
+  }
+}
+
 // These two are listed, but `first.then(next)` isn't. They may be the same orientation.
 pub data NotClosed { first: Orientation, next: Orientation }
 

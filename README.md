@@ -37,13 +37,37 @@ demo/main.stet is a longer tour, of both grids. Build it with `stet build demo/m
 | `shape.symmetries(allowed)` | The motions that carry it onto itself, where it stands |
 | `shape.motion_onto(target, allowed)` | A motion that carries it onto the target, or none |
 
-`allowed` is `:shifts`, `:turns` or `:turns_and_flips`, and each includes shifts. The cubic grid adds `:upright_turns(axis)` and `:upright_turns_and_flips(axis)`, for things that have to stay the right way up.
+`allowed` is `:shifts`, `:turns` or `:turns_and_flips`, and each includes shifts. The cubic grid adds `:upright_turns(axis)` and `:upright_turns_and_flips(axis)`, for things that have to stay the right way up. For any other choice, [list the ways](#listing-the-ways-that-a-piece-may-turn) with `Allowed.only`.
 
 - A positive quarter turn takes +x to +y, which is counterclockwise if y goes up, and clockwise if it goes down. In space, turns follow the right-hand rule.
 - `flip(:x)` negates x. A box includes both of its corners. A cell's center has the cell's coordinates, so its corners are at halves.
 - `about` adds to a pivot that a motion already has, and doesn't replace it. So `Motion.turn().about(a).about(b)` turns about a + b.
 - Coordinates and shifts are any Int. A call whose answer doesn't fit fails with `OutOfRange`, as does a shape whose cells are further apart than an Int can count. `about` fails with `OffGrid` if cells wouldn't land on cells, and `Shape([])` with `NoCells`. All three are in `gridmotion`.
 - A motion takes constant time. The calls on a shape sort its cells at most once for each allowed orientation. A 12-cell flat piece's form takes about 2 microseconds, and a million cells in all 48 orientations about 5 seconds.
+
+## Listing the ways that a piece may turn
+A part that's cut from wood or cloth has a grain, and may only be half turned.
+
+```stet
+import acme/gridmotion/square { Allowed, Cell, Orientation, Shape }
+
+fn main() {
+  grain = Allowed.only([Orientation.turn(2)])
+  ell = Shape([Cell(0, 0), Cell(0, 1), Cell(0, 2), Cell(1, 0)])
+  Console.print("{ell.orientations(grain).size}")  // 2
+
+  (along, across) = (ell.oriented(Orientation.turn(2)), ell.oriented(Orientation.turn()))
+  Console.print("{ell.canonical(grain) == along.canonical(grain)}")  // true
+  Console.print("{ell.motion_onto(across, grain) is none}")  // true
+}
+```
+
+`Allowed.only(orientations)` allows those orientations and the identity, each with any shift. It serves wherever the named choices do, on both grids, for shapes and for patterns. A stamp in a side-view game would take `Allowed.only([Orientation.flip(:x)])`. Like any choice, it has `permits(orientation)`, and `orientations()`, which starts with the identity.
+
+- **The list has to hold all of its own combinations,** or it fails with `NotClosed`. So both flips need the half turn, and a quarter turn needs the other two turns. Without those, two pieces could each match a third and not each other, and no canonical form could say so. Nothing is added for you. The failure is in the grid's own module, and names a `first` and a `next` that you listed, where `first.then(next)` is missing.
+- Order and repeats make no difference. A list that allows what a named choice does gives that very choice, so `Allowed.only([]) == :shifts`. Any other is the case `:listed(_)`.
+- The list is checked on each call of `only`, so make a choice once and reuse it.
+- On the square grid, `Allowed.all()` gives the three named choices. It was `Allowed.all` before there were lists.
 
 ## Patterns
 A pattern is a shape with a tile in each cell, such as an editor's stamp or a build in a block game. When it moves, its arrows, pipes and stairs turn with it.

@@ -1,4 +1,5 @@
-// A short tour: an editor's moves, a puzzle piece, a stamp, and a block that has two hands.
+// A short tour: an editor's moves, a puzzle piece, a part with a grain, a stamp, and a block that
+// has two hands.
 import gridmotion/cube
 import gridmotion/square {
   Allowed, Cell, Face, Kind, Motion, Orientation, Pattern, Rect, Shape, Tile,
@@ -23,6 +24,20 @@ fn turn_a_piece() {
   print_side_by_side(piece.orientations(:turns_and_flips))
   for motion in piece.symmetries(:turns_and_flips) {
     Console.print("Symmetry: {motion.describe()}")
+  }
+}
+
+fn cut_with_the_grain() {
+  grain = Allowed.only([Orientation.turn(2)])
+  ell = Shape([Cell(0, 0), Cell(0, 1), Cell(0, 2), Cell(1, 0)])
+  Console.print("\nA part with a grain may only be half turned:")
+  print_side_by_side(ell.orientations(grain))
+  for quarters in 1..=2 {
+    motion = ell.motion_onto(ell.oriented(Orientation.turn(quarters)), grain)
+    way = if motion is some(found) { "{found.describe()}" } else { "no way" }
+    Console.print(
+      "Onto a place that's turned by {quarters.with_noun("quarter", "quarters")}: {way}"
+    )
   }
 }
 
@@ -102,6 +117,7 @@ fn compare_hands() {
 fn main() {
   edit_a_room()
   turn_a_piece()
+  cut_with_the_grain()
   turn_a_stamp()
   compare_hands()
 }

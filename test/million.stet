@@ -26,6 +26,11 @@ fn check_a_block() {
   check(block.motion_onto(moved, :turns_and_flips) == motion, "the motion is found")
   check(block.symmetries(:turns_and_flips).size == 1, "it has one symmetry")
   check(block.orientations(upright).min() == moved.canonical(upright), "it keeps its form")
+
+  grain = cube.Allowed.only([cube.Orientation.turn(:z, 2)])
+  check(block.motion_onto(moved, grain) is none, "an unlisted turn isn't made")
+  check(block.symmetries(grain).size == 1, "it has one listed symmetry")
+  check(block.shape().symmetries(grain).size == 2, "its bare shape has two")
 }
 
 fn check_a_map() {
@@ -39,6 +44,10 @@ fn check_a_map() {
   check(moved.moved(motion.inverse()) == map, "the inverse puts it back")
   check(map.motion_onto(moved, :turns_and_flips) == motion, "the flat motion is found")
   check(map.canonical(:turns) != moved.canonical(:turns), "its mirror image has another form")
+
+  side_view = square.Allowed.only([square.Orientation.flip(:x)])
+  mirrored = map.moved(square.Motion.flip(:x))
+  check(map.orientations(side_view).min() == mirrored.canonical(side_view), "a listed flip is made")
 }
 
 fn main() {

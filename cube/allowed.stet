@@ -11,7 +11,8 @@ pub type Allowed =
   | turns_and_flips
   | listed(Listed)
 
-pub fn Allowed.permits(self, orientation: Orientation) -> Bool {
+// It's inline so that `orientations` tests which case it has once, and not for each orientation.
+pub inline fn Allowed.permits(self, orientation: Orientation) -> Bool {
   // The same in terms of what the orientation does. A turn keeps a right hand right.
   spec is_turn = orientation.x.times(1).cross(orientation.y.times(1)) == orientation.z.times(1)
   claim result == match self {

@@ -129,7 +129,7 @@ These hold on both grids, for every input.
 
 **Shapes**
 - A shape has just the cells that it was given, and the smallest box around them. `moved` and `oriented` take each cell where they should.
-- Each `allowed` case permits just the orientations that its name says, and lists each of them once.
+- Each named choice of `allowed` permits just the orientations that its name says. Every choice lists those that it permits once each, with the identity first.
 - Two shapes have the same canonical form exactly when an allowed motion carries one onto the other. Unless flips are permitted, that motion isn't a flip. The form is the least variant at the origin, by size and then by cells.
 - The lists of symmetries and orientations have every allowed one, once, and nothing else. They start with the identity, and with the way that the shape lies now.
 - `motion_onto` gives a motion that works, and gives none only if there is none. If a plain shift will do, it gives that, or fails if the shift doesn't fit. Otherwise it fails only if none of the motions that work fits.
@@ -144,6 +144,11 @@ These hold on both grids, for every input.
 - Two patterns have the same canonical form exactly when an allowed motion carries one onto the other, tiles and all. The form is the least variant at the origin by `<`, and its bare shape is the bare shape's form.
 - What's said above of a shape's lists, `motion_onto` and `symmetries` holds for a pattern's, counting only the motions that land every tile as an equal one.
 
+**Listed orientations**
+- `Allowed.only` permits just the listed orientations and the identity. All that's said above of shapes and patterns holds for such a choice, so no form, list or motion turns a piece in any other way.
+- It's refused exactly when two listed orientations, or one done twice, make one that's neither listed nor the identity. The failure names such a pair.
+- Lists that differ only in order, in repeats or in listing the identity give the very same choice, or are both refused. A list of a named choice's orientations gives that choice, and so all of its answers.
+
 Nothing in the package overflows or panics.
 
 ### Where the proofs stop
@@ -153,7 +158,9 @@ Nothing in the package overflows or panics.
 - They say nothing of time or memory, and no test checks the speeds above.
 
 ## What's only tested
-- How descriptions, points, fractions and failures print.
+- How descriptions, points, fractions, listed choices and failures print.
+- That the pair which `NotClosed` names doesn't depend on the list's order or repeats.
+- That an `Allowed` reads back as it was saved, and that a square one is found by its name.
 - That `Fraction.reduced` is in lowest terms, and that `to_float` is close. That the reduced fraction has the same value is proved.
 - That `<` on tiles, and on patterns of one shape, is the order that this page gives, and so which of several unflipped or flipped orientations a tile gives back.
 - A square `Direction`'s `axis` and `is_positive`.

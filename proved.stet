@@ -227,6 +227,63 @@ pub proof fn an_arrow_is_drawn_the_way_it_points(
   cube.a_tile_moves_the_same_however_it_was_written(cube.Kind.pointing(number), written, motion)
 }
 
+// The harm to rule out: a part is cut across its grain. No call turns a shape in an unlisted way.
+pub proof fn no_shape_is_turned_in_an_unlisted_way(
+  listed: [cube.Orientation],
+  a: cube.Shape,
+  b: cube.Shape,
+) {
+  claim if cube.Allowed.only(listed) returns allowed
+      and (a.canonical(allowed) == b
+        or a.canonical(allowed) == b.canonical(allowed)
+        or a.orientations(allowed).has(b)) {
+    any move: cube.Move {
+      cube.is_listed(move.orientation, listed) and move.carries(a.cells, b.cells)
+    }
+  }
+
+  claim if cube.Allowed.only(listed) returns allowed and a.symmetries(allowed) returns motions {
+    every motion in motions { cube.is_listed(motion.orientation, listed) }
+  }
+
+  claim if cube.Allowed.only(listed) returns allowed
+      and a.motion_onto(b, allowed) returns some(motion) {
+    cube.is_listed(motion.orientation, listed)
+  }
+
+  if cube.Allowed.only(listed) returns allowed {
+    cube.canonical_forms_match_exactly_when_related(allowed, a, b)
+  }
+}
+
+pub proof fn no_pattern_is_turned_in_an_unlisted_way(
+  listed: [cube.Orientation],
+  a: cube.Pattern,
+  b: cube.Pattern,
+) {
+  claim if cube.Allowed.only(listed) returns allowed
+      and (a.canonical(allowed) == b
+        or a.canonical(allowed) == b.canonical(allowed)
+        or a.orientations(allowed).has(b)) {
+    any move: cube.Move {
+      cube.is_listed(move.orientation, listed) and move.carries_pattern(a, b)
+    }
+  }
+
+  claim if cube.Allowed.only(listed) returns allowed and a.symmetries(allowed) returns motions {
+    every motion in motions { cube.is_listed(motion.orientation, listed) }
+  }
+
+  claim if cube.Allowed.only(listed) returns allowed
+      and a.motion_onto(b, allowed) returns some(motion) {
+    cube.is_listed(motion.orientation, listed)
+  }
+
+  if cube.Allowed.only(listed) returns allowed {
+    cube.pattern_forms_match_exactly_when_related(allowed, a, b)
+  }
+}
+
 // The same laws on the square grid.
 
 pub proof fn flat_composing_moves_things_in_order(
@@ -345,8 +402,9 @@ pub proof fn flat_forms_match_exactly_when_related(
 ) {
   claim (a.canonical(allowed) == b.canonical(allowed)) == any move: cube.Move {
     move.orientation.z == :plus_z
-      and (allowed == :turns_and_flips or not move.orientation.is_flipped())
+      and (allowed is :turns_and_flips | :listed(_) or not move.orientation.is_flipped())
       and (allowed != :shifts or move.orientation == cube.Orientation.identity())
+      and (allowed is not :listed(_) or allowed.solid().permits(move.orientation))
       and move.carries(a.solid().cells, b.solid().cells)
   }
 
@@ -422,8 +480,9 @@ pub proof fn flat_pattern_forms_match_exactly_when_related(
 ) {
   claim (a.canonical(allowed) == b.canonical(allowed)) == any move: cube.Move {
     move.orientation.z == :plus_z
-      and (allowed == :turns_and_flips or not move.orientation.is_flipped())
+      and (allowed is :turns_and_flips | :listed(_) or not move.orientation.is_flipped())
       and (allowed != :shifts or move.orientation == cube.Orientation.identity())
+      and (allowed is not :listed(_) or allowed.solid().permits(move.orientation))
       and move.carries_pattern(a.solid(), b.solid())
   }
 
@@ -431,4 +490,18 @@ pub proof fn flat_pattern_forms_match_exactly_when_related(
 
   cube.pattern_forms_match_exactly_when_related(allowed.solid(), a.solid(), b.solid())
   cube.a_form_has_the_bare_shapes_form(allowed.solid(), a.solid())
+}
+
+pub proof fn a_flat_lists_order_and_repeats_make_no_difference(
+  a: [square.Orientation],
+  b: [square.Orientation],
+) {
+  require every each: square.Orientation { square.is_listed(each, a) == square.is_listed(each, b) }
+  claim (square.Allowed.only(a) succeeds) == (square.Allowed.only(b) succeeds)
+  claim if square.Allowed.only(a) returns allowed { square.Allowed.only(b) == allowed }
+
+  cube.a_lists_order_and_repeats_make_no_difference(
+    a.map(each => each.solid()),
+    b.map(each => each.solid()),
+  )
 }

@@ -108,6 +108,16 @@ proof fn carrying_goes_back(move: Move, a: [Cell], b: [Cell]) {
   }
 }
 
+// A closed list has each orientation's inverse, for the same reason that a kind's symmetries do.
+proof fn permitting_goes_back(allowed: Allowed, orientation: Orientation) {
+  require allowed.permits(orientation)
+  claim allowed.permits(orientation.inverse())
+
+  if allowed is :listed(listed) {
+    symmetries_go_back(Kind { number: 0, symmetries: listed.set }, orientation)
+  }
+}
+
 proof fn relating_goes_back(allowed: Allowed, a: Shape, b: Shape) {
   require allowed.relates(a, b)
   claim allowed.relates(b, a)
@@ -118,6 +128,8 @@ proof fn relating_goes_back(allowed: Allowed, a: Shape, b: Shape) {
     }
   } by {
     carrying_goes_back(move, a.cells, b.cells)
+    permitting_goes_back(allowed, move.orientation)
+    relates_by(allowed, move.inverse(), b, a)
   }
 }
 

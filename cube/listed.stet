@@ -52,17 +52,91 @@ const named_choices: List<Allowed> = [
 // and not each other, and no canonical form could say so. To add what's missing would turn a piece
 // in a way that wasn't listed.
 pub fn Allowed.only(orientations: [Orientation]) -> Allowed fails NotClosed {
-  set = OrientationSet.with_identity(orientations)
-  members = set.list()
-  for first in members {
-    for next in members {
-      if not set.has(first.then(next)) { fail NotClosed { first, next } }
+  claim if succeeds {
+    every each: Orientation { result.permits(each) == is_listed(each, orientations) }
+  }
+
+  claim fails == any first in orientations {
+    any next in orientations { not is_listed(first.then(next), orientations) }
+  }
+
+  claim if fails NotClosed(gap) {
+    orientations.has(gap.first)
+      and orientations.has(gap.next)
+      and not is_listed(gap.first.then(gap.next), orientations)
+  }
+
+  claim if succeeds {
+    every named: Allowed {
+      if named is not :listed(_) and named.permits_the_same_as(result) { result == named }
     }
+  }
+
+  set = OrientationSet.with_identity(orientations)
+  if set.first_gap() is some(gap) {
+    proof orientations_cancel(gap.first)
+    proof orientations_cancel(gap.next)
+    fail gap
   }
 
   named_choices.first_where(named => named.permits_just(set)) else :listed(Listed { set })
 }
 
+// Two members whose combination isn't one.
+fn OrientationSet.first_gap(self) -> NotClosed? {
+  claim if result is some(gap) {
+    @has(gap.first) and @has(gap.next) and not @has(gap.first.then(gap.next))
+  }
+
+  claim if result is none and @has(Orientation.identity()) { @is_complete() }
+
+  members = @list()
+  for i, first in members {
+    invariant every a in members[..i] {
+      every b in members { @has(a.then(b)) }
+    }
+
+    for j, next in members {
+      invariant every b in members[..j] { @has(first.then(b)) }
+
+      if not @has(first.then(next)) { return NotClosed { first, next } }
+    }
+  }
+
+  none
+}
+
 fn Allowed.permits_just(self, set: OrientationSet) -> Bool {
+  claim result == every each: Orientation { @permits(each) == set.has(each) }
+
+  proof every_orientation_is_listed()
   all_orientations.all(each => @permits(each) == set.has(each))
+}
+
+// The identity counts as listed, whether or not it's written.
+pub spec fn is_listed(orientation: Orientation, orientations: [Orientation]) -> Bool {
+  orientation == Orientation.identity() or orientations.has(orientation)
+}
+
+spec fn Allowed.permits_the_same_as(self, other: Allowed) -> Bool {
+  every each: Orientation { @permits(each) == other.permits(each) }
+}
+
+pub proof fn a_lists_order_and_repeats_make_no_difference(a: [Orientation], b: [Orientation]) {
+  require every each: Orientation { is_listed(each, a) == is_listed(each, b) }
+  claim (Allowed.only(a) succeeds) == (Allowed.only(b) succeeds)
+  claim if Allowed.only(a) returns allowed { Allowed.only(b) == allowed }
+
+  (of_a, of_b) = (OrientationSet.with_identity(a), OrientationSet.with_identity(b))
+  prove every rank: Rank { of_a.has_rank(rank) == of_b.has_rank(rank) } by {
+    every_rank_is_used(rank)
+  }
+
+  prove of_a == of_b
+}
+
+pub proof fn a_named_choices_list_is_that_choice(named: Allowed, listed: [Orientation]) {
+  require named is not :listed(_)
+  require every each: Orientation { is_listed(each, listed) == named.permits(each) }
+  claim Allowed.only(listed) returns allowed and allowed == named
 }

@@ -64,6 +64,10 @@ spec fn OrientationSet.is_within(self, other: OrientationSet) -> Bool {
 }
 
 fn OrientationSet.with_identity(listed: [Orientation]) -> OrientationSet {
+  claim every each: Orientation {
+    result.has(each) == (each == Orientation.identity() or listed.has(each))
+  }
+
   var set = OrientationSet {}
   set.add(Orientation.identity())
   for orientation in listed { set.add(orientation) }

@@ -196,6 +196,7 @@ proof fn relating_patterns_goes_back(allowed: Allowed, a: Pattern, b: Pattern) {
     }
   } by {
     carrying_patterns_goes_back(move, a, b)
+    permitting_goes_back(allowed, move.orientation)
     relates_patterns_by(allowed, move.inverse(), b, a)
   }
 }

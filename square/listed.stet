@@ -3,6 +3,9 @@ part of square
 
 // What `Allowed.only` keeps of a list that none of the named choices matches.
 pub type Listed { layer: cube.Allowed }
+  claim every each: cube.Orientation {
+    if @layer.permits(each) { each.z == :plus_z }
+  }
 
 Listed is Equal
 
@@ -39,9 +42,73 @@ NotClosed is Shown {
 // and not each other, and no canonical form could say so. To add what's missing would turn a piece
 // in a way that wasn't listed.
 pub fn Allowed.only(orientations: [Orientation]) -> Allowed fails NotClosed {
+  claim if succeeds {
+    every each: Orientation { result.permits(each) == is_listed(each, orientations) }
+  }
+
+  claim fails == any first in orientations {
+    any next in orientations { not is_listed(first.then(next), orientations) }
+  }
+
+  claim if fails NotClosed(gap) {
+    orientations.has(gap.first)
+      and orientations.has(gap.next)
+      and not is_listed(gap.first.then(gap.next), orientations)
+  }
+
+  claim succeeds == (cube.Allowed.only(orientations.map(each => each.solid())) succeeds)
+  claim if succeeds {
+    result.solid() == cube.Allowed.only(orientations.map(each => each.solid()))
+  }
+
+  claim if succeeds {
+    every named: Allowed {
+      if named is not :listed(_) and named.solid() == result.solid() { result == named }
+    }
+  }
+
+  proof listing_carries_over(orientations)
   layer = cube.Allowed.only(orientations.map(each => each.solid())) catch gap {
+    proof {
+      first = flat_orientation(gap.first)
+      next = flat_orientation(gap.next)
+      prove orientations.has(first)
+        and orientations.has(next)
+        and not is_listed(first.then(next), orientations)
+    }
+
     fail NotClosed { first: flat_orientation(gap.first), next: flat_orientation(gap.next) }
   }
 
   Allowed.all().first_where(named => named.solid() == layer) else :listed(Listed { layer })
+}
+
+// The identity counts as listed, whether or not it's written.
+pub spec fn is_listed(orientation: Orientation, orientations: [Orientation]) -> Bool {
+  orientation == Orientation.identity() or orientations.has(orientation)
+}
+
+proof fn listing_carries_over(flat: [Orientation]) {
+  spec solid = flat.map(each => each.solid())
+  claim every each: Orientation { solid.has(each.solid()) == flat.has(each) }
+  claim every each: Orientation { cube.is_listed(each.solid(), solid) == is_listed(each, flat) }
+  claim every each in solid { each.z == :plus_z }
+}
+
+pub proof fn a_named_choices_list_is_that_choice(named: Allowed, listed: [Orientation]) {
+  require named is not :listed(_)
+  require every each: Orientation { is_listed(each, listed) == named.permits(each) }
+  claim Allowed.only(listed) returns allowed and allowed == named
+
+  solid = listed.map(each => each.solid())
+  listing_carries_over(listed)
+  prove every each: cube.Orientation {
+    cube.is_listed(each, solid) == named.solid().permits(each)
+  } by {
+    if each.z == :plus_z {
+      prove is_listed(flat_orientation(each), listed) == named.permits(flat_orientation(each))
+    }
+  }
+
+  cube.a_named_choices_list_is_that_choice(named.solid(), solid)
 }

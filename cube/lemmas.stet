@@ -129,7 +129,6 @@ proof fn relating_goes_back(allowed: Allowed, a: Shape, b: Shape) {
   } by {
     carrying_goes_back(move, a.cells, b.cells)
     permitting_goes_back(allowed, move.orientation)
-    relates_by(allowed, move.inverse(), b, a)
   }
 }
 

@@ -197,7 +197,6 @@ proof fn relating_patterns_goes_back(allowed: Allowed, a: Pattern, b: Pattern) {
   } by {
     carrying_patterns_goes_back(move, a, b)
     permitting_goes_back(allowed, move.orientation)
-    relates_patterns_by(allowed, move.inverse(), b, a)
   }
 }
 
@@ -217,11 +216,6 @@ proof fn relating_patterns_adds_up(allowed: Allowed, a: Pattern, b: Pattern, c: 
   } by {
     carrying_patterns_adds_up(first, next, a, b, c)
   }
-}
-
-proof fn relates_patterns_by(allowed: Allowed, move: Move, a: Pattern, b: Pattern) {
-  require allowed.permits(move.orientation), move.carries_pattern(a, b)
-  claim allowed.relates_patterns(a, b)
 }
 
 proof fn a_variant_is_an_orientation(allowed: Allowed, pattern: Pattern, other: Pattern) {

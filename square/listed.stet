@@ -101,7 +101,6 @@ pub proof fn a_named_choices_list_is_that_choice(named: Allowed, listed: [Orient
   claim Allowed.only(listed) returns allowed and allowed == named
 
   solid = listed.map(each => each.solid())
-  listing_carries_over(listed)
   prove every each: cube.Orientation {
     cube.is_listed(each, solid) == named.solid().permits(each)
   } by {

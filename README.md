@@ -131,22 +131,22 @@ These hold on both grids, for every input.
 - A shape has just the cells that it was given, and the smallest box around them. `moved` and `oriented` take each cell where they should.
 - Each named choice of `allowed` permits just the orientations that its name says. Every choice lists those that it permits once each, with the identity first.
 - Two shapes have the same canonical form exactly when an allowed motion carries one onto the other. Unless flips are permitted, that motion isn't a flip. The form is the least variant at the origin, by size and then by cells.
-- The lists of symmetries and orientations have every allowed one, once, and nothing else. They start with the identity, and with the way that the shape lies now.
+- `orientations` gives each allowed way to lie, once, and nothing else. The first is the way that the shape lies now.
+- `symmetries` gives each allowed symmetry whose shift fits in an Int, once, and nothing else. The identity is first. It fails only if a symmetry's shift doesn't fit. That it always fails then is only tested.
 - `motion_onto` gives a motion that works, and gives none only if there is none. If a plain shift will do, it gives that, or fails if the shift doesn't fit. Otherwise it fails only if none of the motions that work fits.
-- `symmetries` fails only if one of them has a shift that doesn't fit.
 
 **Kinds, tiles and patterns**
 - A kind has its number, the identity, the listed symmetries and all their combinations, and no others. The ready-made kinds have just those that keep them plain, pointing or straight. Kinds are equal exactly when their numbers and symmetries are.
 - Tiles are equal exactly when they look the same. Equal tiles are the very same value, so no answer depends on how one was written. The orientation that a tile gives back looks the same, and is the identity or unflipped where that will do.
-- A moved tile has its old orientation followed by the motion's.
-- A pattern has just the tiles that it was given, and `entries` and `tile_at` read them back. It's refused in just the three cases above, and a clash names the least cell. Patterns are equal exactly when they have equal tiles in the same places.
+- A moved tile looks as it would in its old orientation followed by the motion's.
+- A pattern has just the tiles that it was given, and `entries` and `tile_at` read them back. It's refused exactly when it has no cells, its cells are too far apart, or a cell is given different tiles. A clash names the least such cell. Patterns are equal exactly when they have equal tiles in the same places.
 - `moved` and `oriented` take each cell and tile where they should. A composed motion moves a pattern as its parts do in order, and the inverse puts it back.
 - Two patterns have the same canonical form exactly when an allowed motion carries one onto the other, tiles and all. The form is the least variant at the origin by `<`, and its bare shape is the bare shape's form.
-- What's said above of a shape's lists, `motion_onto` and `symmetries` holds for a pattern's, counting only the motions that land every tile as an equal one.
+- What's said above of a shape's `orientations`, `symmetries` and `motion_onto` holds for a pattern's, counting only the motions that land every tile as an equal one.
 
 **Listed orientations**
 - `Allowed.only` permits just the listed orientations and the identity. All that's said above of shapes and patterns holds for such a choice, so no form, list or motion turns a piece in any other way.
-- It's refused exactly when two listed orientations, or one done twice, make one that's neither listed nor the identity. The failure names such a pair.
+- A list is refused exactly when two of its orientations, or one done twice, make one that's neither listed nor the identity. The failure names such a pair.
 - Lists that differ only in order, in repeats or in listing the identity give the very same choice, or are both refused. A list of a named choice's orientations gives that choice, and so all of its answers.
 
 Nothing in the package overflows or panics.
@@ -154,10 +154,12 @@ Nothing in the package overflows or panics.
 ### Where the proofs stop
 - The laws of composing and inverting speak of answers that are given. If a motion, or a step on the way, doesn't fit in an Int, that call is refused.
 - What a motion or a description means is defined by textbook formulas, in cube/vector.stet and the two geometry.stet files, and the proofs take those on trust. The tests check the answers in other ways: with sines and cosines, by brute-force search, and against the published counts of polyominoes and polycubes.
-- They cover a description as a value, and not its text.
+- The proofs cover a description as a value, and not its text.
+- They cover how a tile looks, by its kind's symmetries. Its `orientation()` may be one that you didn't allow: a `pointing` tile that's mirrored in x gives back a half turn. So a sprite that has a top and a bottom needs a kind without that symmetry, such as `Kind(number)`.
 - They say nothing of time or memory, and no test checks the speeds above.
 
 ## What's only tested
+- That `symmetries` fails, and doesn't just give a shorter list, when a symmetry's shift doesn't fit. That can happen from about 2^62 cells out.
 - How descriptions, points, fractions, listed choices and failures print.
 - That the pair which `NotClosed` names doesn't depend on the list's order or repeats.
 - That an `Allowed` reads back as it was saved, and that a square one is found by its name.

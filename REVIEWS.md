@@ -35,7 +35,7 @@ These also ran at 7cb4d11, and don't build now:
 ### For the owner to decide
 1. **A lone quarter turn, or both flips without the half turn, can't be listed.** `Allowed.only` fails with `NotClosed`, though the ticket names no such refusal. So someone whose part may be turned one way only can't ask for `orientations` or `motion_onto`. It's NOTES.md's open question, and its reasoning about canonical forms is sound.
 2. **A tile may say to draw it in a way that wasn't listed.** Take one unturned `Kind.pointing(1)` tile, with only the flip of x listed. In the pattern's second orientation, the tile's `orientation()` is the half turn, which that choice doesn't permit. A true arrow looks the same either way, but a side-view character that's given this kind is drawn on its head. `Kind(1)` gives the flip.
-3. **A search can be slower than README.md says.** Take a block of 100 by 100 by 100 plain tiles, with five markers that have 1, 2, 4, 8 and 16 symmetric copies. `motion_onto` a mirrored copy took 3 to 5 times as long as turning the pattern, where README.md says one and a half. With one more tile changed, finding no motion took up to 20 times the bare shape's search, where it says 4. Each was under half a second.
+3. **A search can be slower than README.md says.** Take a block of 100 by 100 by 100 plain tiles, with five markers that have 1, 2, 4, 8 and 16 symmetric copies. `motion_onto` a turned or mirrored copy took 3 to 5 times as long as turning the pattern, where README.md says one and a half. With one more tile changed, finding no motion took up to 20 times the bare shape's search, where it says 4. Each was under half a second.
 
 ### What I tried
 - **Answers, against a separate model with unlimited integers.** 6,000 random lists, half on each grid, of which 392 were rightly refused. For the rest, nearly symmetric patterns with many ties, some at 2^62 and at both ends of Int: forms by README.md's order, orientations, symmetries, `motion_onto`, refusals, and forms as keys. All agreed.

@@ -14,6 +14,7 @@
 8. No answer depends on which of several ways I wrote a tile that looks the same.
 9. A piece is never turned or flipped in a way that I didn't list.
 10. A list that allows the same orientations as one of the named choices gives the same answers as that choice.
+11. A choice that was saved as JSON or bytes, even before there were lists, opens as the same choice. No choice ever comes back from a file, an option or a column as another.
 
 ## Other rules
 - A shape has at least one cell, and an empty list is refused. Its cells needn't touch, and a cell that's given twice counts once.

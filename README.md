@@ -67,7 +67,17 @@ fn main() {
 - **The list has to hold all of its own combinations,** or it fails with `NotClosed`. So both flips need the half turn, and a quarter turn needs the other two turns. Without those, two pieces could each match a third and not each other, and no canonical form could say so. Nothing is added for you. The failure is in the grid's own module, and names a `first` and a `next` that you listed, where `first.then(next)` is missing.
 - Order and repeats make no difference. A list that allows what a named choice does gives that very choice, so `Allowed.only([]) == :shifts`. Any other is the case `:listed(_)`.
 - The list is checked on each call of `only`, so make a choice once and reuse it.
-- On the square grid, `Allowed.all()` gives the three named choices. It was `Allowed.all` before there were lists.
+
+### Reading and saving a choice
+A named square choice can be a command line's option, as in `--allowed turns`, or a CSV file's column. A listed one can't: `listed` is refused there, and `write_record` fails on it. Stet's `--help` and shell completions don't show the three names or the default, so put those in the field's comment. Anywhere else that has room for just a word, keep `allowed.name` as text, and read it by `Allowed.from_name`, which gives none for `listed`.
+
+A square program from before there were lists needs a change if it does one of these:
+
+| It had | Write |
+|-|-|
+| `Int(allowed)` | `Allowed.all().find(allowed)`, which gives the same number, or none for a listed choice. `Allowed.all().get(number)` goes back. |
+| A `match` on just the three names | One more arm, `:listed(_) => …` |
+| `for allowed in Allowed.all` | `for allowed in Allowed.all()`, which gives the three named choices |
 
 ## Patterns
 A pattern is a shape with a tile in each cell, such as an editor's stamp or a build in a block game. When it moves, its arrows, pipes and stairs turn with it.
@@ -162,7 +172,7 @@ Nothing in the package overflows or panics.
 - That `symmetries` fails, and doesn't just give a shorter list, when a symmetry's shift doesn't fit. That can happen from about 2^62 cells out.
 - How descriptions, points, fractions, listed choices and failures print.
 - That the pair which `NotClosed` names doesn't depend on the list's order or repeats.
-- That an `Allowed` reads back as it was saved, and that a square one is found by its name.
+- That an `Allowed` reads back as it was saved, and that a square one is found by its name, in an option or a column too.
 - That `Fraction.reduced` is in lowest terms, and that `to_float` is close. That the reduced fraction has the same value is proved.
 - That `<` on tiles, and on patterns of one shape, is the order that this page gives, and so which of several unflipped or flipped orientations a tile gives back.
 - A square `Direction`'s `axis` and `is_positive`.

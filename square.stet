@@ -10,10 +10,14 @@ pub module
 
 must not panic
 
+import cli
+import csv
+import format
 import ./cube
 import ./gridmotion { Fraction, NoCells, OffGrid, OutOfRange }
 
 part square/description
+part square/formats
 part square/geometry
 part square/grid
 part square/listed

@@ -68,3 +68,11 @@ test "no choice comes back from a column or an option as another" (drawn: List<O
     expect cli.parse<Options>("p", ["--allowed", "{allowed}"]).allowed == allowed
   }
 }
+
+test "a named choice has the number that it had, and a listed one has none" {
+  plain = each(Plain.all)
+  expect Allowed.from_name(plain.name) is some(allowed)
+    and Allowed.all().find(allowed) == Int(plain)
+    and Allowed.all().get(Int(plain)) == allowed
+  expect Allowed.all().find(Allowed.only([Orientation.turn(2)])) is none
+}

@@ -1,0 +1,32 @@
+// How a choice of allowed motions is read and written.
+part of square
+
+// An option or a column has no room for a case that holds a value, and Stet refuses a type that has
+// one. So these two lines go by the names alone.
+pub Allowed is cli.Cli {
+  // With a name, std/cli takes it for a value that's read from one argument.
+  name_in_shapes = "square.Allowed"
+
+  fn put_to(self, edit _out: format.Unused, _depth: format.Levels) {}
+
+  fn get_from<I: format.Reader of cli.In>(edit input: I, _depth: format.Levels) -> Allowed? {
+    read_named_choice(edit input)
+  }
+}
+
+pub Allowed is csv.Csv {
+  // `too_far` makes the write fail, where a bare name would lose the list.
+  fn put_to(self, edit out: csv.Out, _depth: format.Levels) {
+    if self is :listed(_) { out.too_far() } else { out.put_text(@name) }
+  }
+
+  fn get_from<I: format.Reader of csv.In>(edit input: I, _depth: format.Levels) -> Allowed? {
+    read_named_choice(edit input)
+  }
+}
+
+const choice_names: List<Str> = Allowed.all().map(named => named.name)
+
+fn read_named_choice(edit input: any format.Reader) -> Allowed? {
+  Allowed.all().get(try input.case(choice_names, has_value: false))
+}

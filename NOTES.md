@@ -1,7 +1,7 @@
 # Notes
 
 ## Open questions
-1. **Is it right to refuse a list whose orientations combine into one that isn't listed?** The ticket on listed orientations doesn't mention such lists, and rules 4 and 9 can't both hold for one. Say that only a quarter turn is listed. An L has to share a form with its quarter turn, and that one with its own, so the L shares a form with its half turn, which no allowed motion makes. Adding the half turn would break rule 9. So I refuse the list when the choice is made, and say what's missing. The catch is that it can't be used for `orientations`, `symmetries` or `motion_onto` either, which could answer. To refuse it only in `canonical` would give that call a failure that present programs don't handle.
+None.
 
 ## Rules that must always hold
 1. Applying a composed motion gives the same as applying its parts in order. That includes a pattern, tiles and all.
@@ -15,6 +15,7 @@
 9. A piece is never turned or flipped in a way that I didn't list.
 10. A list that allows the same orientations as one of the named choices gives the same answers as that choice.
 11. A choice that was saved as JSON or bytes, even before there were lists, opens as the same choice. No choice ever comes back from a file, an option or a column as another.
+12. A list gives the same choice, or is refused, whether I write it in a program or in a settings file.
 
 ## Other rules
 - A shape has at least one cell, and an empty list is refused. Its cells needn't touch, and a cell that's given twice counts once.
@@ -28,13 +29,13 @@
 
 ### Listed orientations
 - A list allows its orientations and the identity, each with any shift, and nothing else. So an empty list allows shifts alone.
-- A list is refused exactly when one of its orientations followed by one of them, perhaps the same, is neither listed nor the identity. It's never completed, as a kind's list is.
+- A list is refused, when the choice is made, exactly when one of its orientations followed by one of them, perhaps the same, is neither listed nor the identity. It's never completed, as a kind's list is.
 - A list's order and repeats make no difference to any answer, or to a refusal.
 
 ### Patterns
 - A kind's symmetries are the identity, those that were listed, and all their combinations. Kinds are equal when their numbers and those sets are, so two kinds may share a number.
 - Tiles are equal when their kinds are, and one's orientation is a symmetry of the kind followed by the other's orientation. A moved tile has its old orientation followed by the motion's.
-- Equal tiles give back the same orientation: the identity if that will do, and otherwise an unflipped one if any will do.
+- Equal tiles give back the same orientation: the identity if that will do, and otherwise an unflipped one if any will do. That's so whether or not it's listed.
 - A pattern with no cells, or with cells too far apart, is refused as a shape is, whatever its tiles. Otherwise a cell that's given twice with equal tiles counts once, and different tiles in one cell are refused, naming the least such cell.
 - A motion carries one pattern onto another only if every tile lands as an equal tile.
 - The rules above for a shape's lists and for `motion_onto` hold for a pattern's too. A motion that suits only the bare shape never causes a refusal.

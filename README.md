@@ -69,6 +69,10 @@ fn main() {
 - The list is checked on each call of `only`, so make a choice once and reuse it.
 
 ### Reading and saving a choice
+On either grid, a choice can be a field in JSON or bytes. A list in a file gives just what `Allowed.only` gives, so `{"listed":[]}` is read as `:shifts`, and is then saved as `"shifts"`. A list that lacks one of its combinations is refused, and the error says so.
+
+Choices that earlier versions saved open as they were. But if your program keeps a history of its types in saved/, Stet stops when you upgrade, and says that a choice "is now read through a conversion". Confirm that once, by `stet accept` with all the words that it offers that end in `:same` or `SavedAllowed`, and none that ends in `:lost`. If it then asks for more of those, add them to the same command.
+
 A named square choice can be a command line's option, as in `--allowed turns`, or a CSV file's column. A listed one can't: `listed` is refused there, and `write_record` fails on it. Stet's `--help` and shell completions don't show the three names or the default, so put those in the field's comment. Anywhere else that has room for just a word, keep `allowed.name` as text, and read it by `Allowed.from_name`, which gives none for `listed`.
 
 A square program from before there were lists needs a change if it does one of these:
@@ -172,7 +176,7 @@ Nothing in the package overflows or panics.
 - That `symmetries` fails, and doesn't just give a shorter list, when a symmetry's shift doesn't fit. That can happen from about 2^62 cells out.
 - How descriptions, points, fractions, listed choices and failures print.
 - That the pair which `NotClosed` names doesn't depend on the list's order or repeats.
-- That an `Allowed` reads back as it was saved, and that a square one is found by its name, in an option or a column too.
+- That an `Allowed` reads back as it was saved, that a list in a file gives what it gives in a program, and that a square choice is found by its name, in an option or a column too.
 - That `Fraction.reduced` is in lowest terms, and that `to_float` is close. That the reduced fraction has the same value is proved.
 - That `<` on tiles, and on patterns of one shape, is the order that this page gives, and so which of several unflipped or flipped orientations a tile gives back.
 - A square `Direction`'s `axis` and `is_positive`.

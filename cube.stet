@@ -16,6 +16,7 @@ part cube/cuboid
 part cube/description
 part cube/direction
 part cube/face
+part cube/formats
 part cube/geometry
 part cube/geometry_lemmas
 part cube/kind

@@ -1,6 +1,31 @@
 // How a choice of allowed motions is read and written.
 part of square
 
+// An Allowed as a file has it. Its list may be any list, and is read by `Allowed.only`.
+pub type SavedAllowed = shifts | turns | turns_and_flips | listed(List<Orientation>)
+
+pub Allowed is StandIn {
+  fn stand_in(self) -> SavedAllowed {
+    match self {
+      :shifts => :shifts
+      :turns => :turns
+      :turns_and_flips => :turns_and_flips
+      :listed(_) => :listed(@orientations())
+    }
+  }
+
+  rejection = "is a list that lacks one of its combinations"
+
+  fn from_stand_in(take saved: SavedAllowed) -> Allowed? {
+    match saved {
+      :shifts => :shifts
+      :turns => :turns
+      :turns_and_flips => :turns_and_flips
+      :listed(orientations) => Allowed.only(orientations) catch _ { return none }
+    }
+  }
+}
+
 // An option or a column has no room for a case that holds a value, and Stet refuses a type that has
 // one. So these two lines go by the names alone.
 pub Allowed is cli.Cli {

@@ -13,7 +13,7 @@ Listed is Shown {
   fn text(self) -> Text { "{Allowed.listed(self).orientations()}" }
 }
 
-// Programs may save an Allowed, which they could no longer do if one of its cases had no format.
+// This is for a program that saves a Listed by itself. An Allowed is read in formats.stet.
 pub Listed is StandIn {
   fn stand_in(self) -> List<Orientation> { Allowed.listed(self).orientations() }
 

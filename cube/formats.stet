@@ -1,0 +1,37 @@
+// How a choice of allowed motions is read and written.
+part of cube
+
+// An Allowed as a file has it. Its list may be any list, and is read by `Allowed.only`.
+pub type SavedAllowed =
+  | shifts
+  | upright_turns(up: Axis)
+  | upright_turns_and_flips(up: Axis)
+  | turns
+  | turns_and_flips
+  | listed(List<Orientation>)
+
+pub Allowed is StandIn {
+  fn stand_in(self) -> SavedAllowed {
+    match self {
+      :shifts => :shifts
+      :upright_turns(up) => :upright_turns(up)
+      :upright_turns_and_flips(up) => :upright_turns_and_flips(up)
+      :turns => :turns
+      :turns_and_flips => :turns_and_flips
+      :listed(_) => :listed(@orientations())
+    }
+  }
+
+  rejection = "is a list that lacks one of its combinations"
+
+  fn from_stand_in(take saved: SavedAllowed) -> Allowed? {
+    match saved {
+      :shifts => :shifts
+      :upright_turns(up) => :upright_turns(up)
+      :upright_turns_and_flips(up) => :upright_turns_and_flips(up)
+      :turns => :turns
+      :turns_and_flips => :turns_and_flips
+      :listed(orientations) => Allowed.only(orientations) catch _ { return none }
+    }
+  }
+}

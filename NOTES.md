@@ -16,6 +16,7 @@ None.
 10. A list that allows the same orientations as one of the named choices gives the same answers as that choice.
 11. A choice that was saved as JSON or bytes, even before there were lists, opens as the same choice. No choice ever comes back from a file, an option or a column as another.
 12. A list gives the same choice, or is refused, whether I write it in a program or in a settings file.
+13. A program that says `must not panic` can be released, whichever of the package's calls it makes.
 
 ## Other rules
 - A shape has at least one cell, and an empty list is refused. Its cells needn't touch, and a cell that's given twice counts once.

@@ -163,7 +163,7 @@ These hold on both grids, for every input.
 - A list is refused exactly when two of its orientations, or one done twice, make one that's neither listed nor the identity. The failure names such a pair.
 - Lists that differ only in order, in repeats or in listing the identity give the very same choice, or are both refused. A list of a named choice's orientations gives that choice, and so all of its answers.
 
-Nothing in the package overflows or panics.
+Nothing in the package overflows or panics. So your program can say `must not panic`, whichever calls it makes. Its first release then proves those calls again, which can take a minute or two.
 
 ### Where the proofs stop
 - The laws of composing and inverting speak of answers that are given. If a motion, or a step on the way, doesn't fit in an Int, that call is refused.
@@ -174,6 +174,7 @@ Nothing in the package overflows or panics.
 
 ## What's only tested
 - That `symmetries` fails, and doesn't just give a shorter list, when a symmetry's shift doesn't fit. That can happen from about 2^62 cells out.
+- That a program which says `must not panic` is released. slow/strict_callers.py tries this page's examples, each call by itself, and all of them together.
 - How descriptions, points, fractions, listed choices and failures print.
 - That the pair which `NotClosed` names doesn't depend on the list's order or repeats.
 - That an `Allowed` reads back as it was saved, that a list in a file gives what it gives in a program, and that a square choice is found by its name, in an option or a column too.

@@ -61,7 +61,7 @@ fn Orientation.least_coordinate(self, axis: Axis, box: Cuboid) -> i128 {
 
 // Where a cell of one box goes, when that box is turned and put in another.
 inline fn Cell.placed(self, orientation: Orientation, from: Cuboid, to: Cuboid) -> Cell {
-  proved require from.has(self), to.span() == orientation.image(from.span()).magnitudes()
+  proved require @is_in(from), to.span() == orientation.image(from.span()).magnitudes()
   claim to.has(result) and Move.placing(orientation, from, to.low.exact()).takes(self, result)
 
   dx = to.low.x - orientation.least_coordinate(:x, from)

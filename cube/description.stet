@@ -37,7 +37,7 @@ pub fn Motion.describe(self) -> Description {
 }
 
 fn Motion.describe_unflipped(self) -> Description {
-  proved require not @is_flipped()
+  proved require @orientation.is_turn()
   claim every v: Vector { result.takes(v.times(12), @image(v).times(12)) }
   claim result.is_proper()
 
@@ -63,7 +63,7 @@ fn Motion.describe_unflipped(self) -> Description {
 
 // A flipped orientation is a turn followed by an inversion, which reverses all three axes.
 fn Motion.describe_flipped(self) -> Description {
-  proved require @is_flipped()
+  proved require not @orientation.is_turn()
   claim every v: Vector { result.takes(v.times(12), @image(v).times(12)) }
   claim result.is_proper()
 
@@ -72,9 +72,16 @@ fn Motion.describe_flipped(self) -> Description {
   Spin { heading, degrees } =
     @orientation.then(inversion).spin() else return :inversion(offset.over(2).point())
 
+  prove every v: Vector { heading.turns(degrees, v, @orientation.image(v).negated()) }
   if degrees == 180 {
     mirror = Plane { normal: heading, level: Fraction { twelfths: heading.dot(@offset) / 2 } }
     slide = offset.minus(heading.part_along(@offset))
+    prove every v: Vector {
+      mirror.reflects(v.times(12), @image(v).times(12).minus(slide.exact()))
+    } by {
+      finds_the_mirror(mirror, offset.exact(), slide.exact(), v, @orientation.image(v))
+    }
+
     return if slide == Twelfths {} { :reflection(mirror) } else { :glide(mirror, slide.point()) }
   }
 
@@ -82,14 +89,21 @@ fn Motion.describe_flipped(self) -> Description {
   // way about the axis.
   reversed = Heading { x: -heading.x, y: -heading.y, z: -heading.z }
   center = offset.plus(reversed.cross(@offset)).over(2).point()
-  :rotoreflection(Line { through: center, heading: reversed }, 180 - degrees)
+  axis = Line { through: center, heading: reversed }
+  prove every v: Vector {
+    axis.turns_and_reflects(180 - degrees, v.times(12), @image(v).times(12))
+  } by {
+    finds_the_center(heading, degrees, axis, offset.exact(), v, @orientation.image(v))
+  }
+
+  :rotoreflection(axis, 180 - degrees)
 }
 
 data Spin { heading: Heading, degrees: Int }
 
 // The axis and the angle of an orientation that isn't flipped, or none for the identity.
 fn Orientation.spin(self) -> Spin? {
-  proved require not @is_flipped()
+  proved require @is_turn()
   claim (result is none) == (self == Orientation.identity())
   claim if result is some(spin) {
     every v: Vector { spin.heading.turns(spin.degrees, v, @image(v)) }

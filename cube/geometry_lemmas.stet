@@ -59,6 +59,43 @@ proof fn turning_is_linear(
   }
 }
 
+// A half turn and an inversion make a reflection in a plane that's square to the axis. `turned` is
+// where the two take v, and the offset is in twelfths.
+proof fn finds_the_mirror(mirror: Plane, offset: Vector, slide: Vector, v: Vector, turned: Vector) {
+  spec normal = mirror.normal.exact()
+
+  require mirror.normal.turns(180, v, turned.negated())
+  require offset.minus(slide).cross(normal).is_zero(), slide.dot(normal) == 0
+  require 2 * mirror.level.twelfths == offset.dot(normal)
+
+  claim mirror.reflects(v.times(12), turned.times(12).plus(offset).minus(slide)) by {
+    cases mirror.normal.x
+    cases mirror.normal.y
+    cases mirror.normal.z
+  }
+}
+
+// Any other turn and an inversion make a rotoreflection, about the center that `describe_flipped`
+// gives it.
+proof fn finds_the_center(
+  heading: Heading,
+  degrees: Int,
+  axis: Line,
+  offset: Vector,
+  v: Vector,
+  turned: Vector,
+) {
+  require degrees is 90 | 120, heading.turns(degrees, v, turned.negated())
+  require axis.heading.exact() == heading.exact().negated()
+  require axis.through.twelfths().times(2) == offset.plus(heading.exact().negated().cross(offset))
+
+  claim axis.turns_and_reflects(180 - degrees, v.times(12), turned.times(12).plus(offset)) by {
+    cases axis.heading.x
+    cases axis.heading.y
+    cases axis.heading.z
+  }
+}
+
 internal proof fn a_description_takes_a_point_to_one_place(
   description: Description,
   from: Vector,

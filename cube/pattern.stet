@@ -84,7 +84,7 @@ fn with_palette(entries: [(Cell, Tile)]) -> (List<Tile>, List<Spot>) {
 }
 
 fn first_repeated_cell(spots: [Spot]) -> Cell? {
-  proved require every j in 0..spots.size {
+  spec is_in_order = every j in 0..spots.size {
     every i in 0..j { spots[i].cell <= spots[j].cell }
   }
 
@@ -92,9 +92,11 @@ fn first_repeated_cell(spots: [Spot]) -> Cell? {
     any i in 1..spots.size { spots[i - 1].cell == cell and spots[i].cell == cell }
   }
 
-  claim every j in 0..spots.size {
-    every i in 0..j {
-      if spots[i].cell == spots[j].cell { result is some(cell) and cell <= spots[j].cell }
+  claim if is_in_order {
+    every j in 0..spots.size {
+      every i in 0..j {
+        if spots[i].cell == spots[j].cell { result is some(cell) and cell <= spots[j].cell }
+      }
     }
   }
 
@@ -149,7 +151,7 @@ pub fn Pattern.oriented(self, orientation: Orientation) -> Pattern {
 // Turns the cells and their tiles, and puts them in a box that has the size of the turned bounds.
 fn Pattern.refilled(self, orientation: Orientation, bounds: Cuboid) -> Pattern {
   spec move = Move.placing(orientation, @bounds(), bounds.low.exact())
-  proved require bounds.span() == orientation.image(@bounds().span()).magnitudes()
+  proved require bounds.span() == orientation.image(@shape.bounds.span()).magnitudes()
   claim result.bounds() == bounds and move.carries_pattern(self, result)
 
   spots = @spots_placed(orientation, bounds)
@@ -163,7 +165,7 @@ fn Pattern.refilled(self, orientation: Orientation, bounds: Cuboid) -> Pattern {
 // Where `refilled` takes each cell and its pick, in their new order.
 fn Pattern.spots_placed(self, orientation: Orientation, bounds: Cuboid) -> List<Spot> {
   spec move = Move.placing(orientation, @bounds(), bounds.low.exact())
-  proved require bounds.span() == orientation.image(@bounds().span()).magnitudes()
+  proved require bounds.span() == orientation.image(@shape.bounds.span()).magnitudes()
   claim move.carries_picks(self, result)
   claim every j in 0..result.size {
     every i in 0..j { result[i].cell < result[j].cell }

@@ -156,8 +156,9 @@ proof fn spots_make_a_tile_list(
   prove every j in 0..palette.size {
     every i in 0..j { palette[i] != palette[j] }
   } by {
-    a_tile_turns_back(from.tiles.palette[i], move.orientation)
-    a_tile_turns_back(from.tiles.palette[j], move.orientation)
+    (a, b) = (from.tiles.palette[i], from.tiles.palette[j])
+    prove a != b
+    keeps_tiles_apart(move.orientation, a, palette[i], b, palette[j])
   }
 
   prove every a in from.shape.cells {
@@ -238,7 +239,9 @@ proof fn patterns_are_in_one_order(a: Pattern, b: Pattern, c: Pattern) {
 
 spec fn are_in_bounds(misses: [Miss], from: Pattern, to: Pattern) -> Bool {
   opaque
-  every miss in misses { from.bounds().has(miss.from) and to.bounds().has(miss.to) }
+  every miss in misses {
+    miss.from.is_in(from.shape.bounds) and miss.to.is_in(to.shape.bounds)
+  }
 }
 
 proof fn spans_turn_back(orientation: Orientation, from: Cuboid, to: Cuboid) {

@@ -157,8 +157,8 @@ fn Pattern.landing_on(
 
 // Whether a place's tile lands on an equal one, or a gap on a gap.
 fn Pattern.matches_at(self, cell: Cell, target: Pattern, orientation: Orientation) -> Bool {
-  spec move = Move.placing(orientation, @bounds(), target.bounds().low.exact())
-  proved require @bounds().has(cell), move.takes_box(@bounds(), target.bounds())
+  spec move = Move.placing(orientation, @shape.bounds, target.shape.bounds.low.exact())
+  proved require cell.is_in(@shape.bounds), move.takes_box(@shape.bounds, target.shape.bounds)
   claim if move.carries_pattern(self, target) { result }
 
   to = cell.placed(orientation, @bounds(), target.bounds())

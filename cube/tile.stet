@@ -17,10 +17,11 @@ pub fn Tile.new(kind: Kind, orientation: Orientation = Orientation.identity()) -
     a_detour_says_what_looks_alike(detours, kind, rank, orientation)
   }
 
-  // The search finds something, since the orientation looks like itself.
+  // An orientation looks like itself, so only those before it have to be tried.
+  own = orientation.rank()
   proof looking_alike_is_an_equivalence(kind, orientation, orientation, orientation)
-  rank =
-    detours.rows[orientation.rank()].find_where(each => kind.symmetries.has_rank(each)) else never
+  proof ranks_name_orientations(orientation)
+  rank = detours.rows[own][..own].find_where(each => kind.symmetries.has_rank(each)) else own
   prove every other: Orientation {
     if kind.looks_alike(other, by_rank[rank]) { rank <= other.rank() }
   } by {

@@ -57,6 +57,16 @@ proof fn a_tile_turns_back(tile: Tile, turn: Orientation) {
   an_unturned_tile_stays(tile)
 }
 
+proof fn keeps_tiles_apart(turn: Orientation, a: Tile, a_turned: Tile, b: Tile, b_turned: Tile) {
+  require turn.takes(a, a_turned), turn.takes(b, b_turned)
+  claim if a_turned == b_turned { a == b }
+
+  prove a_turned == a.turned(turn) and b_turned == b.turned(turn)
+
+  a_tile_turns_back(a, turn)
+  a_tile_turns_back(b, turn)
+}
+
 proof fn an_unturned_tile_stays(tile: Tile) {
   claim tile.turned(Orientation.identity()) == tile
 

@@ -26,7 +26,7 @@ fn TileList.new(palette: [Tile], picks: [u32]) -> TileList {
     every i in 0..j { sorted[i] < sorted[j] }
   }
 
-  places = palette.map(tile => place_of(tile, sorted))
+  places = palette.map(tile => u32(place_of(tile, sorted)))
   prove every i in 0..palette.size { places[i] < sorted.size and sorted[places[i]] == palette[i] }
   repicked = picks.map(pick => places[pick])
   prove every place in 0..sorted.size {
@@ -41,15 +41,14 @@ fn TileList.new(palette: [Tile], picks: [u32]) -> TileList {
   TileList { palette: sorted, picks: repicked }
 }
 
-fn place_of(tile: Tile, sorted: [Tile]) -> u32 {
-  proved require sorted.has(tile), sorted.size <= 1 << 32
-  proved require every j in 0..sorted.size {
+fn place_of(tile: Tile, sorted: [Tile]) -> Int {
+  spec is_in_order = every j in 0..sorted.size {
     every i in 0..j { sorted[i] < sorted[j] }
   }
 
-  claim result < sorted.size and sorted[result] == tile
+  claim if is_in_order and sorted.has(tile) { 0 <= result < sorted.size and sorted[result] == tile }
 
-  u32(sorted.partition_point(other => other < tile))
+  sorted.partition_point(other => other < tile)
 }
 
 fn TileList.at(self, index: Int) -> Tile {

@@ -82,6 +82,9 @@ pub spec fn Orientation.image(self, v: Vector) -> Vector {
   @x.times(v.x).plus(@y.times(v.y)).plus(@z.times(v.z))
 }
 
+// A turn keeps a right hand right.
+spec fn Orientation.is_turn(self) -> Bool { @x.times(1).cross(@y.times(1)) == @z.times(1) }
+
 // What a motion means: where it takes the center of a cell.
 pub spec fn Motion.image(self, v: Vector) -> Vector { @orientation.image(v).plus(@offset.exact()) }
 
@@ -100,6 +103,10 @@ pub spec fn Point.twelfths(self) -> Vector {
 
 // How far it is from a box's low corner to its high one.
 pub spec fn Cuboid.span(self) -> Vector { @high.exact().minus(@low.exact()) }
+
+spec fn Cell.is_in(self, box: Cuboid) -> Bool {
+  box.low.x <= @x <= box.high.x and box.low.y <= @y <= box.high.y and box.low.z <= @z <= box.high.z
+}
 
 // Whether a cell is level with one side of the box.
 pub spec fn Cuboid.is_touched(self, side: Direction, cell: Cell) -> Bool {

@@ -90,7 +90,9 @@ pub fn Tile.solid(self) -> cube.Tile { @layer }
 pub fn Tile.moved(self, motion: Motion) -> Tile {
   claim result.solid() == @solid().moved(motion.solid())
 
-  Tile { layer: @layer.moved(motion.solid()) }
+  layer = @layer.moved(motion.solid())
+  proof a_tile_stays_flat(motion.solid().orientation, @layer, layer)
+  Tile { layer }
 }
 
 pub spec fn Kind.has_symmetry(self, orientation: Orientation) -> Bool {

@@ -23,6 +23,7 @@ pub fn Shape.canonical(self, allowed: Allowed) -> Shape {
   first = orientations.min_by(orientation => @bounds_when(orientation)) else never
   var best = @oriented(first)
   for at, orientation in orientations {
+    // The best so far is an allowed variant, and is no greater than any that has been tried.
     invariant best.is_at_origin() and allowed.relates(self, best)
     invariant best <= @oriented(first)
     invariant every done in orientations[..at] { best <= @oriented(done) }

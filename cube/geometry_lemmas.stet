@@ -71,7 +71,7 @@ proof fn finds_the_mirror(mirror: Plane, offset: Vector, slide: Vector, v: Vecto
   claim mirror.reflects(v.times(12), turned.times(12).plus(offset).minus(slide)) by {
     cases mirror.normal.x
     cases mirror.normal.y
-    cases mirror.normal.z
+    cases mirror.normal.z  // With all three steps known, no product is left.
   }
 }
 

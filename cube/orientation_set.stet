@@ -109,10 +109,6 @@ fn OrientationSet.with_pairs_combined(self) -> OrientationSet {
   var grown = self
   members = @list()
   for i, first in members {
-    invariant every other: OrientationSet {
-      if other.is_complete() and @is_within(other) { grown.is_within(other) }
-    }
-
     for j, next in members {
       invariant every a in members[..i] {
         every b in members { grown.has(a.then(b)) }

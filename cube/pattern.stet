@@ -188,9 +188,5 @@ fn Pattern.spots_placed(self, orientation: Orientation, bounds: Cuboid) -> List<
   }
 
   spots.sort()
-  prove every j in 0..spots.size {
-    every i in 0..j { spots[i].cell != spots[j].cell }
-  }
-
   spots
 }

@@ -6,9 +6,6 @@ pub proof fn patterns_are_equal_by_cells_and_tiles(a: Pattern, b: Pattern) {
   claim a == b
 
   same_members_sorted(a.tiles.palette, b.tiles.palette, (x, y) => x < y)
-  prove every i in 0..a.tiles.picks.size { a.tiles.picks[i] == b.tiles.picks[i] } by {
-    prove a.tile(i) == b.tile(i)
-  }
 }
 
 pub proof fn composing_moves_patterns_in_order(first: Motion, next: Motion, pattern: Pattern) {
@@ -157,7 +154,6 @@ proof fn spots_make_a_tile_list(
     every i in 0..j { palette[i] != palette[j] }
   } by {
     (a, b) = (from.tiles.palette[i], from.tiles.palette[j])
-    prove a != b
     keeps_tiles_apart(move.orientation, a, palette[i], b, palette[j])
   }
 
@@ -277,7 +273,6 @@ proof fn staying_put_keeps_a_pattern(pattern: Pattern) {
       if stay.takes(cell, target) { stay.orientation.takes(pattern.tile(i), pattern.tile(j)) }
     }
   } by {
-    prove i == j
     an_unturned_tile_stays(pattern.tile(i))
   }
 }

@@ -77,6 +77,7 @@ pub fn Pattern.motion_onto(self, target: Pattern, allowed: Allowed) -> Motion? f
   var is_too_far = false, misses = List<Miss>()
   orientations = allowed.orientations()
   for at, orientation in orientations {
+    // `landing_on` needs this of the misses that it's given.
     invariant are_in_bounds(misses, self, target)
     invariant every move: Move {
       if orientations[..at].has(move.orientation) and move.carries_pattern(self, target) {

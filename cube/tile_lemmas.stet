@@ -61,8 +61,6 @@ proof fn keeps_tiles_apart(turn: Orientation, a: Tile, a_turned: Tile, b: Tile, 
   require turn.takes(a, a_turned), turn.takes(b, b_turned)
   claim if a_turned == b_turned { a == b }
 
-  prove a_turned == a.turned(turn) and b_turned == b.turned(turn)
-
   a_tile_turns_back(a, turn)
   a_tile_turns_back(b, turn)
 }
@@ -74,12 +72,6 @@ proof fn an_unturned_tile_stays(tile: Tile) {
   orientations_cancel(tile.orientation())
   every_rank_is_used(tile.rank)
   every_rank_is_used(again.rank)
-  looking_alike_is_an_equivalence(
-    tile.kind,
-    again.orientation(),
-    tile.orientation(),
-    tile.orientation(),
-  )
 }
 
 spec fn Kind.is_first_alike(self, rank: Rank) -> Bool {

@@ -18,15 +18,20 @@ fn TileList.new(palette: [Tile], picks: [u32]) -> TileList {
     and every i in 0..picks.size { result.at(i) == palette[picks[i]] }
 
   sorted = palette.sorted()
+
+  // Sorting adds no repeats.
   prove every j in 0..sorted.size {
     every i in 0..j { sorted[i] != sorted[j] }
   }
 
+  // So the order is strict.
   prove every j in 0..sorted.size {
     every i in 0..j { sorted[i] < sorted[j] }
   }
 
   places = palette.map(tile => u32(place_of(tile, sorted)))
+
+  // Each tile's new place holds that tile.
   prove every i in 0..palette.size { places[i] < sorted.size and sorted[places[i]] == palette[i] }
   repicked = picks.map(pick => places[pick])
   prove every place in 0..sorted.size {
@@ -34,6 +39,7 @@ fn TileList.new(palette: [Tile], picks: [u32]) -> TileList {
   } by {
     if palette.find(sorted[place]) is some(was)
         and picks.find_where(pick => pick == was) is some(i) {
+      // Whatever picked this tile before still does.
       prove repicked[i] == place
     }
   }

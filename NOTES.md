@@ -10,7 +10,7 @@ None.
 4. Two shapes, or two patterns, get the same canonical form exactly when an allowed motion carries one onto the other. Mirror images count as the same only if I permit flips.
 5. A shape's or a pattern's lists of symmetries and orientations miss none, repeat none, and have nothing that I didn't allow.
 6. A motion does what its description says.
-7. An answer is exact or it's refused. Nothing is rounded or wraps around.
+7. An answer is exact or it's refused. Nothing is rounded or wraps around, except that a fraction that's asked for as a float gives the nearest one, and the even one in a tie.
 8. No answer depends on which of several ways I wrote a tile that looks the same.
 9. A piece is never turned or flipped in a way that I didn't list.
 10. A list that allows the same orientations as one of the named choices gives the same answers as that choice.

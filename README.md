@@ -178,7 +178,7 @@ Nothing in the package overflows or panics. So your program can say `must not pa
 - How descriptions, points, fractions, listed choices and failures print.
 - That the pair which `NotClosed` names doesn't depend on the list's order or repeats.
 - That an `Allowed` reads back as it was saved, that a list in a file gives what it gives in a program, and that a square choice is found by its name, in an option or a column too.
-- That `Fraction.reduced` is in lowest terms, and that `to_float` is close. That the reduced fraction has the same value is proved.
+- That `Fraction.reduced` is in lowest terms, and that `to_float` gives the nearest float, or the even one in a tie. That the reduced fraction has the same value is proved.
 - That `<` on tiles, and on patterns of one shape, is the order that this page gives, and so which of several unflipped or flipped orientations a tile gives back.
 - A square `Direction`'s `axis` and `is_positive`.
 

@@ -48,8 +48,14 @@ pub fn Fraction.reduced(self) -> (i128, Int) {
   (@twelfths / common, 12 / common)
 }
 
-// An approximation, for drawing.
-pub fn Fraction.to_float(self) -> F64 { F64(@twelfths) / 12.0 }
+// The nearest float, and the even one in a tie. Each way of working it out rounds only once.
+pub fn Fraction.to_float(self) -> F64 {
+  if @twelfths.abs() <= 1 << 53 { return F64(Int(@twelfths)) / 12.0 }
+
+  // Out here, the ties between floats are all at sixteenths. To count in 1024ths drops less than
+  // one of those, which can't take a twelfth onto a sixteenth or past one.
+  F64(@twelfths * 256 / 3) / 1024.0
+}
 
 Fraction is Shown {
   fn text(self) -> Text {

@@ -119,7 +119,8 @@ fn main() {
 - Kinds are equal when their numbers and completed symmetries are, tiles when they look the same, and patterns when they have equal tiles in the same places. All three can be keys.
 - A tile's `orientation()` is one to draw it in, and may not be the one that you gave. It's the first that looks the same, in the order below. So it's the identity if that will do, and otherwise unflipped if any will do.
 - `Pattern` fails with `NoCells` or `OutOfRange` where `Shape` would. Otherwise it fails with `TilesClash` if a cell is given different tiles. That failure is in the grid's own module, and its `cell` is the least such cell.
-- With a million cells and 40 kinds, making, moving or searching a pattern takes up to about 4 times the time and 3 times the memory that its bare shape does. The exception is a `motion_onto` that needs a turn where a shift would do for the bare shape. That takes half as long again as turning the pattern once, which is 8 to 10 times as long as finding the shift. slow/million.stet prints the timings.
+- `canonical`, `orientations`, `symmetries` and `motion_onto` turn a pattern at most once for each allowed orientation, so up to 48 times. That's the only limit on a search, and its bare shape's time is no guide. A bare block matches at the first try, where tiles that are nearly symmetric can take many.
+- For a sense of scale, here's what we measured for a million cells, which isn't a promise. Turning a pattern took 0.1 to 0.3 seconds, and its form about 5. In a block with a few dozen nearly symmetric markers, `motion_onto` took 3 to 5 times as long as one turn, whether or not it found a motion. That's about 20 times the bare shape's search. slow/million.stet prints the timings.
 
 ### The order that breaks ties
 A pattern's canonical form is its least variant at the origin, by `<`.

@@ -1,7 +1,9 @@
 // Times each call on builds of about a million cells, beside the same call on their bare shapes.
 // Run it by `stet build slow/million.stet -o tmp/million && tmp/million`.
 import random
-import gridmotion/cube { Cell, Kind, Motion, Orientation, Pattern, Shape, Tile, all_orientations }
+import gridmotion/cube {
+  Cell, Cuboid, Kind, Motion, Orientation, Pattern, Shape, Tile, all_orientations,
+}
 
 fn timed<E>(call: fn() -> Int fails E) -> (Duration, Int) fails E {
   start = Clock.monotonic()
@@ -42,6 +44,15 @@ fn compare(title: Str, entries: [(Cell, Tile)]) {
     )
   }
 
+  var changed = copy entries
+  changed[entries.size * 2 / 3].1 = Tile(Kind(99))
+  other = Pattern(changed).moved(last)
+  report(
+    "onto changed",
+    timed(() => Int(shape.motion_onto(other.shape(), :turns_and_flips) is not none)),
+    timed(() => Int(pattern.motion_onto(other, :turns_and_flips) is not none)),
+  )
+
   report(
     "canonical",
     timed(() => shape.canonical(:turns_and_flips).cells.size),
@@ -75,6 +86,23 @@ fn block(side: Int) -> List<Cell> {
   List.filled_by(side.pow(3), i => Cell(i / side / side, i / side % side, i % side))
 }
 
+// Five markers in a block of stone, with 16, 8, 4, 2 and 1 symmetric copies. Many orientations
+// nearly match, and what rules out one of them doesn't rule out the next.
+fn nearly_symmetric() -> List<(Cell, Tile)> {
+  var entries = block(100).map(cell => (cell, Tile(Kind.plain(0))))
+  middle = Cuboid.between(Cell(0, 0, 0), Cell(99, 99, 99)).center()
+  ways = [Orientation.flip(:x), Orientation.flip(:y), Orientation.flip(:z), Orientation.turn(:x)]
+  for marker in 0..=4 {
+    for way in Kind(0, ways[..4 - marker]).symmetries() {
+      cell = Cell(1 + 9 * marker, 20 + marker, 30 + marker)
+        .moved(Motion { orientation: way }.about(middle))
+      entries[cell.x * 10_000 + cell.y * 100 + cell.z].1 = Tile(Kind.plain(1 + marker))
+    }
+  }
+
+  entries
+}
+
 fn main() {
   var rng = random.new(1)
   compare("A block", with_random_tiles(block(100), edit rng))
@@ -83,6 +111,7 @@ fn main() {
   compare("A block of stone", stone)
   stone[876_543].1 = Tile(Kind(2))
   compare("A block of stone with one door", stone)
+  compare("A block of stone with nearly symmetric markers", nearly_symmetric())
 
   ball =
     block(125).filter(c => (c.x - 62).pow(2) + (c.y - 62).pow(2) + (c.z - 62).pow(2) <= 62 * 62)

@@ -11,7 +11,7 @@ pub type SavedAllowed =
   | listed(List<Orientation>)
 
 pub Allowed is StandIn {
-  fn stand_in(self) -> SavedAllowed {
+  inline fn stand_in(self) -> SavedAllowed {
     match self {
       :shifts => :shifts
       :upright_turns(up) => :upright_turns(up)
@@ -24,7 +24,7 @@ pub Allowed is StandIn {
 
   rejection = "is a list that lacks one of its combinations"
 
-  fn from_stand_in(take saved: SavedAllowed) -> Allowed? {
+  inline fn from_stand_in(take saved: SavedAllowed) -> Allowed? {
     match saved {
       :shifts => :shifts
       :upright_turns(up) => :upright_turns(up)

@@ -5,7 +5,7 @@ part of square
 pub type SavedAllowed = shifts | turns | turns_and_flips | listed(List<Orientation>)
 
 pub Allowed is StandIn {
-  fn stand_in(self) -> SavedAllowed {
+  inline fn stand_in(self) -> SavedAllowed {
     match self {
       :shifts => :shifts
       :turns => :turns
@@ -16,7 +16,7 @@ pub Allowed is StandIn {
 
   rejection = "is a list that lacks one of its combinations"
 
-  fn from_stand_in(take saved: SavedAllowed) -> Allowed? {
+  inline fn from_stand_in(take saved: SavedAllowed) -> Allowed? {
     match saved {
       :shifts => :shifts
       :turns => :turns

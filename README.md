@@ -1,7 +1,7 @@
 # gridmotion
 Exact quarter turns, flips and whole-cell shifts of square and cubic grids, for tile editors, block games and packing tools. Any sequence of moves collapses into one `Motion`, which acts on cells, directions, faces, boxes and shapes, and can say what it amounts to. Shapes have canonical forms, symmetries and distinct orientations. So do [patterns](#patterns), whose cells hold tiles that turn with them.
 
-Add it to your program with `stet add PATH_TO_THIS_FOLDER acme/gridmotion`, where `acme` is a scope of your choice.
+Add it to your program with `stet add PATH_TO_THIS_FOLDER acme/gridmotion`, where `acme` is a scope of your choice. Your program may say `must not panic`, whichever calls it makes. Its first release then proves those calls again, which can take a minute or two.
 
 ```stet
 import acme/gridmotion/square { Cell, Motion, Shape }
@@ -164,7 +164,7 @@ These hold on both grids, for every input.
 - A list is refused exactly when two of its orientations, or one done twice, make one that's neither listed nor the identity. The failure names such a pair.
 - Lists that differ only in order, in repeats or in listing the identity give the very same choice, or are both refused. A list of a named choice's orientations gives that choice, and so all of its answers.
 
-Nothing in the package overflows or panics. So your program can say `must not panic`, whichever calls it makes. Its first release then proves those calls again, which can take a minute or two.
+Nothing in the package overflows or panics.
 
 ### Where the proofs stop
 - The laws of composing and inverting speak of answers that are given. If a motion, or a step on the way, doesn't fit in an Int, that call is refused.

@@ -1,8 +1,7 @@
 import gridmotion { Fraction }
 import gridmotion/cube {
-  Cell, Description, Heading, Line, Motion, Offset, Plane, Point, all_orientations,
+  Cell, Description, Heading, Line, Motion, Offset, Orientation, Plane, Point, all_orientations,
 }
-import ./helpers { SmallCell }
 
 // Ordinary geometry in floats, which carries out a description with sines and cosines.
 data Real { x: F64, y: F64, z: F64 }
@@ -157,6 +156,17 @@ test "the furthest descriptions are scaled up exactly too" {
 test "a half turn's axis is given by its point nearest the origin, whatever the slide" {
   screw = Motion.turn(:z, 2).then(Motion.shift(0, 0, 4))
   expect screw.describe() is :screw(axis, 180, _) and axis.through == Cell(0, 0, 0).center()
+}
+
+test "a rotoreflection by 60 degrees is described about the point that stays still" {
+  motion = Motion {
+    orientation: Orientation { x: :minus_y, y: :minus_z, z: :minus_x },
+    offset: Offset { x: 1 },
+  }
+
+  expect Cell(1, 2, 3).moved(motion) == Cell(-2, -1, -2)
+  expect "{motion.describe()}"
+    == "rotoreflection by 60 degrees about the line through (1/2, -1/2, 1/2) along (-1, -1, -1)"
 }
 
 test "each kind is put in words" {

@@ -1,4 +1,4 @@
-// Programs may keep a choice of allowed motions in their own files.
+// Programs may keep motions, boxes and choices of allowed motions in their own files.
 import bytes { Bytes }
 import json { Json }
 import gridmotion/cube
@@ -58,7 +58,7 @@ test "a square list in a file gives the named choice that allows the same" {
 test "a cubic list in a file gives the named choice that allows the same" {
   expect json.decode<Solid>(settings(`{"listed":[]}`)).allowed == :shifts
 
-  turns = json.decode<Solid>(settings(three_turns.replace(`"}`, `","z":"plus_z"}`)))
+  turns = json.decode<Solid>(settings(in_space(three_turns)))
   expect turns.allowed == :upright_turns(:z)
   expect json.encode(turns) == settings(`{"upright_turns":"z"}`)
 }
@@ -108,4 +108,39 @@ test "any choice reads back as it was saved" (choice: Choice, ways: List<square.
   saved = Settings { flat, solid: choice.allowed() }
   expect json.try_decode<Settings>(json.encode(saved)) == saved
   expect bytes.try_decode<Settings>(bytes.encode(saved)) == saved
+}
+
+data Holder<T> { value: T }
+
+Holder<T: Json> is Json
+
+fn holding(value: Str) -> Text { `{"value":` + value + "}" }
+
+test "a motion reads back as it was saved, and an impossible motion or box is refused" {
+  saved = Holder { value: square.Motion.turn().then(square.Motion.shift(1, 0)) }
+  text = holding(`{"orientation":{"x":"plus_y","y":"minus_x"},"offset":{"x":1,"y":0}}`)
+  expect json.encode(saved) == text and json.decode<Holder<square.Motion>>(text) == saved
+  expect json.try_decode<Holder<square.Motion>>(text.replace("minus_x", "minus_y")) is none
+
+  box = holding(`{"low":{"x":1,"y":0},"high":{"x":0,"y":0}}`)
+  expect json.try_decode<Holder<square.Rect>>(box) is none
+  expect json.try_decode<Holder<square.Rect>>(box.replace("1", "0")) is not none
+}
+
+const half_turn = `[{"x":"minus_x","y":"minus_y"}]`
+const identity_and_half_turn = `[{"x":"plus_x","y":"plus_y"},{"x":"minus_x","y":"minus_y"}]`
+
+// The same orientations on the cubic grid.
+fn in_space(flat: Str) -> Text { flat.replace(`"}`, `","z":"plus_z"}`) }
+
+test "a square Listed is saved by itself, and refuses a named choice's list" {
+  opened = json.decode<Holder<square.Listed>>(holding(half_turn))
+  expect json.encode(opened) == holding(identity_and_half_turn)
+  expect json.try_decode<Holder<square.Listed>>(holding("[]")) is none
+}
+
+test "a cubic Listed is saved by itself, and refuses a named choice's list" {
+  opened = json.decode<Holder<cube.Listed>>(holding(in_space(half_turn)))
+  expect json.encode(opened) == holding(in_space(identity_and_half_turn))
+  expect json.try_decode<Holder<cube.Listed>>(holding("[]")) is none
 }

@@ -37,6 +37,16 @@ test "a side-view stamp is mirrored, but never stood on its head" {
   expect up.canonical(side_view) != down.canonical(side_view)
 }
 
+fn drawn_in_a_side_view(kind: Kind) -> List<Orientation> {
+  ways = Pattern([(Cell(0, 0), Tile(kind))]).orientations(Allowed.only([Orientation.flip(:x)]))
+  ways.flat_map(way => way.entries().map(((_, tile)) => tile.orientation()))
+}
+
+test "a mirrored tile gives back an unlisted half turn only if that looks the same" {
+  expect drawn_in_a_side_view(Kind.pointing(1)) == [Orientation.identity(), Orientation.turn(2)]
+  expect drawn_in_a_side_view(Kind(1)) == [Orientation.identity(), Orientation.flip(:x)]
+}
+
 test "both flips and the half turn permit no quarter turn" {
   allowed = Allowed.only([Orientation.flip(:x), Orientation.flip(:y), Orientation.turn(2)])
   expect allowed.orientations().size == 4 and not allowed.permits(Orientation.turn())

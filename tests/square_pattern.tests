@@ -13,6 +13,20 @@ test "a pattern keeps its entries in order, and knows its bounds and its shape" 
   expect pattern.shape() == Shape([Cell(2, 3), Cell(4, -1)])
 }
 
+test "a pattern is rebuilt from what its readers give" {
+  stamp = Pattern([
+    (Cell(5, 5), Tile(Kind.plain(1))),
+    (Cell(6, 5), Tile(Kind.pointing(2), Orientation.flip(:x))),
+  ])
+
+  rebuilt = Pattern(stamp.entries().map(((cell, tile)) => {
+    kind = Kind(tile.kind().number(), tile.kind().symmetries())
+    (cell, Tile(kind, tile.orientation()))
+  }))
+
+  expect rebuilt == stamp
+}
+
 test "a cell may be given twice only with equal tiles" {
   cell = Cell(3, 4)
   pattern = Pattern([(cell, pipe(0)), (cell, pipe(2))])

@@ -1,7 +1,8 @@
 // A command line's option or a CSV file's column can hold a square choice, by its name.
 import cli
 import csv
-import gridmotion/square { Allowed, Cell, Kind, Orientation, Shape }
+import gridmotion/square { Allowed, Cell, Orientation, Shape }
+import ./inputs { SquareChoice }
 
 data Options { allowed: Allowed = :turns }
 Options is cli.Cli { allowed as "--allowed" }
@@ -57,8 +58,8 @@ test "any word is read or refused as it was before there were lists" (drawn: Tex
     == outcome(() => "{csv.decode<PlainPart>(file, ',').map(part => as_csv(part))}")
 }
 
-test "no choice comes back from a column or an option as another" (drawn: List<Orientation>) {
-  allowed = Allowed.only(Kind(0, drawn.first_items(2)).symmetries())
+test "no choice comes back from a column or an option as another" (choice: SquareChoice) {
+  allowed = choice.allowed()
   part = Part { name: "ell", allowed }
   if allowed is :listed(_) {
     expect as_csv(part) fails csv.RecordError(e) and e.column == "allowed"

@@ -1,5 +1,6 @@
 import gridmotion/cube { Allowed, Cell, Direction, Motion, Shape, all_orientations }
-import ./helpers { Choice, SmallMotion, TinyShape, motions_between }
+import ./inputs { Choice, SmallMotion, TinyShape }
+import ./shape_model { motions_between }
 
 test "forms match exactly when a search finds a motion" (
   a: TinyShape,

@@ -1,6 +1,6 @@
 import gridmotion { OutOfRange }
 import gridmotion/cube { Cell, Cuboid, Direction, Face, Motion, Orientation }
-import ./helpers { SmallCell, SmallMotion }
+import ./inputs { SmallCell, SmallMotion }
 
 test "a face moves with its cell" {
   top = Face { cell: Cell(1, 2, 3), side: :plus_z }

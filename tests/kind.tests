@@ -1,16 +1,16 @@
-import gridmotion/cube { Kind, Motion, Orientation, all_orientations }
+import gridmotion/cube { Kind, Orientation, all_orientations }
 import gridmotion/square
-import ./helpers { generated_by }
+import ./lists { generated_by }
 
 test "a kind's symmetries are all that some sequence of the listed ones can do" (
   number: Int,
   drawn: List<Orientation>,
 ) {
   // More than a few nearly always make all 48.
-  listed = drawn.first_items(each(1, 2, 3, drawn.size))
-  kind = Kind(number, listed)
-  reached = generated_by(listed.map(orientation => Motion { orientation }))
-  expect Set.of(kind.symmetries()) == Set.of(reached.map(motion => motion.orientation))
+  seeds = drawn.first_items(each(1, 2, 3, drawn.size))
+  kind = Kind(number, seeds)
+  reached = generated_by(seeds)
+  expect Set.of(kind.symmetries()) == Set.of(reached)
   expect kind.symmetries().size == reached.size and kind.symmetries()[0] == Orientation.identity()
   expect kind.number() == number and kind == Kind(number, kind.symmetries().reversed())
 }

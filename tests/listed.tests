@@ -1,27 +1,7 @@
 import gridmotion/cube {
-  Allowed, Axis, Cell, Kind, Motion, NotClosed, Orientation, Pattern, Shape, Tile, all_orientations,
+  Allowed, Axis, Cell, Kind, NotClosed, Orientation, Pattern, Shape, Tile, all_orientations,
 }
-import ./helpers { generated_by }
-
-fn completed(listed: [Orientation]) -> List<Orientation> {
-  generated_by(listed.map(orientation => Motion { orientation })).map(each => each.orientation)
-}
-
-// Every set of orientations that holds its own combinations, with the identity first.
-fn closed_lists() -> List<List<Orientation>> {
-  var found: List<List<Orientation>> = [[]], seen = Set<List<Bool>>(), at = 0
-  while at < found.size {
-    for orientation in all_orientations {
-      seeds = found[at] + [orientation]
-      members = completed(seeds)
-      if seen.add(all_orientations.map(each => members.has(each))) { found.push(seeds) }
-    }
-
-    at += 1
-  }
-
-  found[1..].map(seeds => completed(seeds))
-}
+import ./lists { closed_lists, generated_by }
 
 test "each of the cube's 98 closed lists permits just what it lists, however it's written" {
   lists = closed_lists()
@@ -51,7 +31,7 @@ test "a list is refused exactly when it combines into something else" (drawn: Li
     return
   }
 
-  expect Set.of(allowed.orientations()) == permitted and Set.of(completed(listed)) == permitted
+  expect Set.of(allowed.orientations()) == permitted and Set.of(generated_by(listed)) == permitted
 }
 
 test "a list of a named choice's orientations is that choice" {

@@ -1,6 +1,6 @@
 import gridmotion { OutOfRange }
 import gridmotion/cube { Axis, Cell, Direction, Motion }
-import ./helpers { SmallCell, SmallMotion }
+import ./inputs { SmallCell, SmallMotion }
 
 type Step = turn(Axis) | flip(Axis) | shift(i32, i32, i32)
 

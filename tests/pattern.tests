@@ -1,7 +1,8 @@
 import gridmotion { NoCells, OutOfRange }
 import gridmotion/cube { Cell, Kind, Motion, Orientation, Pattern, Shape, Tile, TilesClash }
-import ./helpers { SmallCell, SmallMotion }
-import ./pattern_model { TinyBuild, pattern_of }
+import ./inputs { SmallCell, SmallMotion }
+import ./pattern_inputs { TinyBuild }
+import ./pattern_model { pattern_of }
 
 expect Pattern([]) fails NoCells {}
 
@@ -17,10 +18,10 @@ test "a pattern gives back its tiles, in order of cell" (build: TinyBuild, probe
 
 test "neither order, repeats nor how a tile is written makes another pattern" (
   build: TinyBuild,
-  choice: u8,
+  index: u8,
 ) {
   entries = build.entries()
-  rewritten = entries.reversed().map(entry => entry.rewritten(choice))
+  rewritten = entries.reversed().map(entry => entry.rewritten(index))
   keys = Set.of([pattern_of(entries), pattern_of(rewritten), pattern_of(rewritten + entries)])
   expect keys.size == 1
 }

@@ -1,6 +1,7 @@
 import gridmotion/cube { Allowed, Cell, Kind, Orientation, Pattern, Tile, all_orientations }
-import ./helpers { Choice, SmallMotion }
-import ./pattern_model { TinyBuild, motions_between_builds, pattern_of }
+import ./inputs { Choice, SmallMotion }
+import ./pattern_inputs { TinyBuild }
+import ./pattern_model { motions_between_builds, pattern_of }
 
 test "forms match exactly when a search finds a motion" (
   build: TinyBuild,

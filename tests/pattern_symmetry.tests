@@ -1,7 +1,8 @@
 import gridmotion { OutOfRange }
 import gridmotion/cube { Allowed, Cell, Kind, Motion, Orientation, Pattern, Tile, all_orientations }
-import ./helpers { Choice, SmallMotion, TinyShape }
-import ./pattern_model { TinyBuild, motions_between_builds, pattern_of }
+import ./inputs { Choice, SmallMotion, TinyShape }
+import ./pattern_inputs { TinyBuild }
+import ./pattern_model { motions_between_builds, pattern_of }
 
 test "a pattern's symmetries are those that a search finds" (
   build: TinyBuild,

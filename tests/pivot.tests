@@ -1,6 +1,6 @@
 import gridmotion { OffGrid, OutOfRange }
 import gridmotion/cube { Cell, Cuboid, Motion, Orientation }
-import ./helpers { SmallCell, SmallMotion }
+import ./inputs { SmallCell, SmallMotion }
 
 test "a motion about a cell is a shift there and back" (small: SmallMotion, at: SmallCell) {
   there = Motion.shift(at.x, at.y, at.z)

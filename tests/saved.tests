@@ -3,7 +3,8 @@ import bytes { Bytes }
 import json { Json }
 import gridmotion/cube
 import gridmotion/square
-import ./helpers { Choice }
+import ./inputs { Choice, SquareChoice }
+import ./lists { square_lists }
 
 data Settings is Json, Bytes { flat: square.Allowed, solid: cube.Allowed }
 
@@ -80,12 +81,7 @@ data FlatFile is Json, Bytes { allowed: AnyList<square.Orientation> }
 data SolidFile is Json, Bytes { allowed: AnyList<cube.Orientation> }
 
 test "each of the 256 square lists is the same in a file as in a program" {
-  bits = each(0..256)
-  var listed = List<square.Orientation>()
-  for at, way in square.all_orientations {
-    if (bits >> at) & 1 == 1 { listed.insert(0, way) }
-  }
-
+  listed = each(square_lists()).reversed()
   file = FlatFile { allowed: :listed(listed) }
   expected: Flat? = some(Flat { allowed: square.Allowed.only(listed) }) catch _ { none }
   expect json.try_decode<Flat>(json.encode(file)) == expected
@@ -103,9 +99,8 @@ test "a cubic list is the same in a file as in a program" (
   expect bytes.try_decode<Solid>(bytes.encode(file)) == expected
 }
 
-test "any choice reads back as it was saved" (choice: Choice, ways: List<square.Orientation>) {
-  flat = square.Allowed.only(square.Kind(0, ways.first_items(2)).symmetries())
-  saved = Settings { flat, solid: choice.allowed() }
+test "any choice reads back as it was saved" (choice: Choice, flat: SquareChoice) {
+  saved = Settings { flat: flat.allowed(), solid: choice.allowed() }
   expect json.try_decode<Settings>(json.encode(saved)) == saved
   expect bytes.try_decode<Settings>(bytes.encode(saved)) == saved
 }

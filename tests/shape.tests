@@ -1,6 +1,6 @@
 import gridmotion { NoCells, OutOfRange }
 import gridmotion/cube { Cell, Cuboid, Motion, Shape }
-import ./helpers { SmallMotion, TinyShape }
+import ./inputs { SmallMotion, TinyShape }
 
 test "a shape ignores the order of its cells, and repeats" {
   shape = Shape([Cell(2, 0, 7), Cell(1, 5, 7), Cell(2, 0, 7)])

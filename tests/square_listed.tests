@@ -2,6 +2,7 @@ import gridmotion { OutOfRange }
 import gridmotion/square {
   Allowed, Cell, Kind, Motion, NotClosed, Orientation, Pattern, Shape, Tile, all_orientations,
 }
+import ./lists { square_lists }
 
 fn ell() -> Shape { Shape([Cell(0, 0), Cell(0, 1), Cell(0, 2), Cell(1, 0)]) }
 
@@ -82,12 +83,7 @@ test "a list that lacks one of its combinations is refused, and not completed" {
 test "of all 256 lists, just those that can't have canonical forms are refused" {
   ells = all_orientations.map(way => ell().oriented(way))
   var choices = Set<Allowed>()
-  for bits in 0..256 {
-    var listed = List<Orientation>()
-    for at, way in all_orientations {
-      if (bits >> at) & 1 == 1 { listed.push(way) }
-    }
-
+  for listed in square_lists() {
     permitted = all_orientations.filter(way => way == Orientation.identity() or listed.has(way))
     reached = ells.map(from => Set.of(permitted.map(way => from.oriented(way))))
     allowed = Allowed.only(listed) catch e {

@@ -1,7 +1,8 @@
 import gridmotion { NoCells }
 import gridmotion/square {
-  Allowed, Cell, Direction, Kind, Motion, Offset, Orientation, Rect, Shape, all_orientations,
+  Allowed, Cell, Direction, Motion, Offset, Orientation, Rect, Shape, all_orientations,
 }
+import ./inputs { SquareChoice }
 
 fn drawn(rows: [Str]) -> Shape {
   var cells = List<Cell>()
@@ -89,10 +90,9 @@ test "a moved shape is matched, and the motion is found" (
   orientation: Orientation,
   dx: i32,
   dy: i32,
-  seeds: List<Orientation>,
+  choice: SquareChoice,
 ) {
-  listed = Allowed.only(Kind(1, seeds.first_items(2)).symmetries())
-  allowed = each(Allowed.shifts, Allowed.turns, Allowed.turns_and_flips, listed)
+  allowed = each(Allowed.shifts, Allowed.turns, Allowed.turns_and_flips, choice.allowed())
   shape = Shape(cells.map(((x, y)) => Cell(x, y)) + [Cell(0, 0)])
   moved = shape.moved(Motion { orientation, offset: Offset { x: dx, y: dy } })
   is_same = shape.canonical(allowed) == moved.canonical(allowed)

@@ -1,6 +1,7 @@
 import gridmotion { OutOfRange }
 import gridmotion/cube { Allowed, Cell, Motion, Orientation, Shape }
-import ./helpers { Choice, SmallMotion, TinyShape, motions_between }
+import ./inputs { Choice, SmallMotion, TinyShape }
+import ./shape_model { motions_between }
 
 test "the symmetries are those that a search finds" (
   tiny: TinyShape,

@@ -1,4 +1,7 @@
+// Values for the tests to draw at random.
 import gridmotion/cube { Allowed, Axis, Cell, Motion, Offset, Orientation, Shape }
+import gridmotion/square
+import ./lists { generated_by }
 
 // Coordinates that are small enough that nothing overflows, and cells often meet.
 pub type Small = Int where -4 <= it <= 4
@@ -22,24 +25,6 @@ pub fn TinyShape.cells(self) -> List<Cell> {
 
 pub fn TinyShape.shape(self) -> Shape { Shape(@cells()) }
 
-// Every allowed motion that carries one set of cells onto another, found by trying each way to turn
-// and each place for the first cell to land. It uses nothing of the package's code for shapes.
-pub fn motions_between(from: [Cell], to: [Cell], choice: Choice) -> Set<Motion> {
-  var found = Set<Motion>()
-  targets = Set.of(to)
-  for turn in generated_by(basic_moves(choice)) {
-    start = from[0].moved(turn)
-    for end in targets {
-      motion = turn.then(Motion.shift(end.x - start.x, end.y - start.y, end.z - start.z))
-      if from.all(cell => targets.has(cell.moved(motion))) and Set.of(from).size == targets.size {
-        found.add(motion)
-      }
-    }
-  }
-
-  found
-}
-
 // A choice of allowed motions that can be generated. A list that's drawn at random is nearly always
 // refused, so `listing` stands for all that one or two orientations can do.
 pub type Choice =
@@ -57,28 +42,31 @@ pub fn Choice.allowed(self) -> Allowed {
     :upright_turns_and_flips(up) => :upright_turns_and_flips(up)
     :turns => :turns
     :turns_and_flips => :turns_and_flips
-    :listing(_, _) => Allowed.only(generated_by(basic_moves(self)).map(each => each.orientation))
+    :listing(_, _) => Allowed.only(@orientations())
   }
 }
 
-fn basic_moves(choice: Choice) -> List<Motion> {
-  match choice {
+// What the choice should permit, worked out without `Allowed`.
+pub fn Choice.orientations(self) -> List<Orientation> { generated_by(@seeds()) }
+
+fn Choice.seeds(self) -> List<Orientation> {
+  match self {
     :shifts => []
-    :upright_turns(up) => [Motion.turn(up)]
-    :upright_turns_and_flips(up) => [Motion.turn(up), Motion.flip(if up == :x { :y } else { :x })]
-    :turns => [Motion.turn(:x), Motion.turn(:y)]
-    :turns_and_flips => [Motion.turn(:x), Motion.turn(:y), Motion.flip(:x)]
-    :listing(one, other) => [Motion { orientation: one }, Motion { orientation: other else one }]
+    :upright_turns(up) => [Orientation.turn(up)]
+    :upright_turns_and_flips(up) => [
+      Orientation.turn(up),
+      Orientation.flip(if up == :x { :y } else { :x }),
+    ]
+    :turns => [Orientation.turn(:x), Orientation.turn(:y)]
+    :turns_and_flips => [Orientation.turn(:x), Orientation.turn(:y), Orientation.flip(:x)]
+    :listing(one, other) => [one, other else one]
   }
 }
 
-// All that some sequence of these moves can do.
-pub fn generated_by(moves: [Motion]) -> List<Motion> {
-  var reached: List<Motion> = [Motion.identity()], at = 0
-  while at < reached.size {
-    for move in moves { reached.push_unique(reached[at].then(move)) }
-    at += 1
-  }
+// Any choice on the square grid, named or listed. Two seeds are enough to make each of them.
+pub data SquareChoice { seeds: List<square.Orientation> }
 
-  reached
+pub fn SquareChoice.allowed(self) -> square.Allowed {
+  // A kind adds its seeds' combinations, so `only` never refuses its symmetries.
+  square.Allowed.only(square.Kind(0, @seeds.first_items(2)).symmetries())
 }

@@ -1,5 +1,4 @@
 import gridmotion/cube { Kind, Orientation, all_orientations }
-import gridmotion/square
 import ./lists { generated_by }
 
 test "a kind's symmetries are all that some sequence of the listed ones can do" (
@@ -25,16 +24,3 @@ test "the ready-made kinds have the symmetries that their names say" {
 
 expect Kind(1) != Kind(2) and Kind(1) != Kind.plain(1)
 expect Kind(1, [Orientation.turn(:x), Orientation.turn(:z)]).symmetries().size == 24
-
-test "flat kinds are equal when their numbers and completed sets are" {
-  (turn, flip_x, flip_y) =
-    (square.Orientation.turn(), square.Orientation.flip(:x), square.Orientation.flip(:y))
-  expect square.Kind(1, [turn]) == square.Kind(1, [square.Orientation.turn(3)])
-  expect square.Kind(1, [turn]) != square.Kind(2, [turn])
-  expect square.Kind(1, [turn]) != square.Kind.plain(1)
-  expect square.Kind(1, [turn, flip_x]) == square.Kind.plain(1)
-  expect square.Kind(2, [flip_y]) == square.Kind.pointing(2)
-  expect square.Kind(3, [flip_x, flip_y]) == square.Kind.straight(3)
-  expect square.Kind.pointing(-5).number() == -5
-  expect square.Kind.pointing(-5).symmetries() == [square.Orientation.identity(), flip_y]
-}

@@ -39,25 +39,6 @@ test "an oriented shape is the moved one, put back at the origin" {
   expect ell.oriented(orientation) == Shape(turned.map(c => Cell(c.x - low.x, c.y - low.y)))
 }
 
-test "each choice lists just the orientations that it allows, with the identity first" {
-  turns = [0, 1, 2, 3].map(quarters => Orientation.turn(quarters))
-  flips = turns.map(turn => turn.then(Orientation.flip(:x)))
-  cases: List<(Allowed, List<Orientation>)> = [
-    (:shifts, [Orientation.identity()]),
-    (:turns, turns),
-    (:turns_and_flips, turns + flips),
-  ]
-  (allowed, expected) = each(cases)
-
-  listed = allowed.orientations()
-  expect Set.of(listed) == Set.of(expected) and listed.size == expected.size
-  expect listed[0] == Orientation.identity()
-}
-
-expect Allowed.all().map(named => named.name) == ["shifts", "turns", "turns_and_flips"]
-expect Allowed.all().all(named => Allowed.from_name(named.name) == named)
-expect Allowed.from_name("listed") is none
-
 test "S and Z are the same only if flips are permitted" {
   (s, z) = (drawn([".##", "##."]), drawn(["##.", ".##"]))
   expect s.canonical(:turns) != z.canonical(:turns) and s.motion_onto(z, :turns) is none

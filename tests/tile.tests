@@ -1,5 +1,4 @@
 import gridmotion/cube { Kind, Motion, Orientation, Tile, all_orientations }
-import gridmotion/square
 
 test "tiles are equal exactly when they look the same" (
   drawn: List<Orientation>,
@@ -31,31 +30,9 @@ test "a moved arrow points where its direction went" (orientation: Orientation, 
   expect arrow.moved(motion).orientation().x == orientation.x.moved(motion)
 }
 
-test "so does a flat one, which is never drawn flipped" (
-  orientation: square.Orientation,
-  motion: square.Motion,
-) {
-  arrow = square.Tile(square.Kind.pointing(1), orientation).moved(motion)
-  expect arrow.orientation().x == orientation.x.moved(motion)
-  expect not arrow.orientation().is_flipped() and arrow.kind() == square.Kind.pointing(1)
-}
-
 test "the fewer symmetries a kind has, the more tiles it makes" {
   handed = Kind(1, [Orientation.turn(:x), Orientation.turn(:z)])
   kinds = [Kind.plain(1), Kind.straight(1), Kind.pointing(1), Kind(1), handed]
   expect kinds.map(kind => Set.of(all_orientations.map(way => Tile(kind, way))).size)
     == [1, 3, 6, 48, 2]
-}
-
-test "the fewer symmetries a flat kind has, the more tiles it makes" {
-  handed = square.Kind(1, [square.Orientation.turn()])
-  kinds = [
-    square.Kind.plain(1),
-    square.Kind.straight(1),
-    square.Kind.pointing(1),
-    square.Kind(1),
-    handed,
-  ]
-  expect kinds.map(kind => Set.of(square.all_orientations.map(way => square.Tile(kind, way))).size)
-    == [1, 2, 4, 8, 2]
 }

@@ -10,6 +10,25 @@ fn arrow_at(x: Int, quarters: Int) -> Pattern {
   Pattern([(Cell(x, 0), Tile(Kind.pointing(1), Orientation.turn(quarters)))])
 }
 
+test "each choice lists just the orientations that it allows, with the identity first" {
+  turns = [0, 1, 2, 3].map(quarters => Orientation.turn(quarters))
+  flips = turns.map(turn => turn.then(Orientation.flip(:x)))
+  cases: List<(Allowed, List<Orientation>)> = [
+    (:shifts, [Orientation.identity()]),
+    (:turns, turns),
+    (:turns_and_flips, turns + flips),
+  ]
+  (allowed, expected) = each(cases)
+
+  listed = allowed.orientations()
+  expect Set.of(listed) == Set.of(expected) and listed.size == expected.size
+  expect listed[0] == Orientation.identity()
+}
+
+expect Allowed.all().map(named => named.name) == ["shifts", "turns", "turns_and_flips"]
+expect Allowed.all().all(named => Allowed.from_name(named.name) == named)
+expect Allowed.from_name("listed") is none
+
 test "an L with a grain lies in two ways" {
   grain = Allowed.only([Orientation.turn(2)])
   turned = Shape([Cell(0, 2), Cell(1, 0), Cell(1, 1), Cell(1, 2)])

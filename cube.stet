@@ -17,7 +17,6 @@ part cube/description
 part cube/direction
 part cube/face
 part cube/formats
-part cube/geometry
 part cube/geometry_lemmas
 part cube/kind
 part cube/lemmas
@@ -29,11 +28,19 @@ part cube/pattern
 part cube/pattern_forms
 part cube/pattern_lemmas
 part cube/pattern_symmetry
-part cube/pattern_terms
 part cube/point
 part cube/shape
 part cube/symmetry
 part cube/tile
 part cube/tile_lemmas
 part cube/tile_list
-part cube/vector
+
+part cube/terms/allowed
+part cube/terms/cuboid
+part cube/terms/description
+part cube/terms/motion
+part cube/terms/orientation_set
+part cube/terms/pattern
+part cube/terms/shape
+part cube/terms/tile
+part cube/terms/vector

@@ -18,10 +18,16 @@ import ./gridmotion { Fraction, NoCells, OffGrid, OutOfRange }
 
 part square/description
 part square/formats
-part square/geometry
 part square/grid
 part square/listed
 part square/motion
 part square/pattern
 part square/shape
 part square/tile
+
+part square/terms/allowed
+part square/terms/description
+part square/terms/motion
+part square/terms/pattern
+part square/terms/tile
+part square/terms/vector

@@ -55,16 +55,3 @@ fn Orientation.keeps(self, axis: Axis) -> Bool {
     :z => @z == :plus_z
   }
 }
-
-// Whether everything stays as high as it was. A point with three different coordinates settles it.
-pub spec fn Orientation.keeps_heights(self, up: Axis) -> Bool {
-  probe = Vector { x: 1, y: 2, z: 3 }
-  @image(probe).along(up) == probe.along(up)
-}
-
-// Whether an allowed motion carries one shape onto the other.
-pub spec fn Allowed.relates(self, from: Shape, to: Shape) -> Bool {
-  any move: Move {
-    @permits(move.orientation) and move.carries(from.cells, to.cells)
-  }
-}

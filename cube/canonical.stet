@@ -60,8 +60,6 @@ fn Shape.bounds_when(self, orientation: Orientation) -> Cuboid {
   }
 }
 
-pub spec fn Shape.is_at_origin(self) -> Bool { @bounds.low == Cell { x: 0, y: 0, z: 0 } }
-
 pub proof fn canonical_forms_match_exactly_when_related(allowed: Allowed, a: Shape, b: Shape) {
   claim (a.canonical(allowed) == b.canonical(allowed)) == allowed.relates(a, b)
 

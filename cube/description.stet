@@ -171,8 +171,6 @@ fn Heading.part_along(self, offset: Offset) -> Twelfths {
 // inline so that each use is proved not to overflow from what's known there.
 data Twelfths { x: i128 = 0, y: i128 = 0, z: i128 = 0 }
 
-spec fn Twelfths.exact(self) -> Vector { Vector { x: @x, y: @y, z: @z } }
-
 fn Twelfths.of(offset: Offset) -> Twelfths {
   Twelfths { x: i128(offset.x) * 12, y: i128(offset.y) * 12, z: i128(offset.z) * 12 }
 }

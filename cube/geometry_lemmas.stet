@@ -1,11 +1,6 @@
 // The steps behind the claims on descriptions.
 part of cube
 
-// Whether a grid can turn by this angle about this heading.
-spec fn Heading.allows(self, degrees: Int) -> Bool {
-  (degrees, @squared_length()) is (90, 1) | (120, 3) | (180, 1) | (180, 2)
-}
-
 // An axis that's placed as `describe_unflipped` places it takes the origin to the right place. With
 // the right heading and angle, it then does the same for every other point.
 proof fn finds_the_axis(motion: Motion, axis: Line, degrees: Int, slide: Vector, sideways: Vector) {

@@ -64,13 +64,3 @@ pub fn Kind.symmetries(self) -> List<Orientation> {
 
   @symmetries.list()
 }
-
-pub spec fn Kind.has_symmetry(self, orientation: Orientation) -> Bool {
-  @symmetries.has(orientation)
-}
-
-// Whether one orientation is a symmetry of the kind followed by the other.
-pub spec fn Kind.looks_alike(self, a: Orientation, b: Orientation) -> Bool {
-  opaque
-  any symmetry: Orientation { @has_symmetry(symmetry) and symmetry.then(b) == a }
-}

@@ -54,17 +54,6 @@ proof fn keeps_cells_apart(move: Move, a: Cell, a_target: Cell, b: Cell, b_targe
   claim (a == b) == (a_target == b_target)
 }
 
-spec fn Move.then(self, next: Move) -> Move {
-  Move { orientation: @orientation.then(next.orientation), shift: next.image(@shift) }
-}
-
-spec fn Move.inverse(self) -> Move {
-  Move {
-    orientation: @orientation.inverse(),
-    shift: @orientation.inverse().image(@shift).negated(),
-  }
-}
-
 proof fn steps_add_up(first: Move, next: Move, a: Cell, b: Cell, c: Cell) {
   require first.takes(a, b), next.takes(b, c)
   claim first.then(next).takes(a, c)
@@ -176,15 +165,6 @@ internal proof fn carrying_takes_bounds(move: Move, a: Shape, b: Shape) {
 proof fn a_box_lands_where_it_is_taken(motion: Motion, from: Cuboid, to: Cuboid) {
   require motion.exact().takes_box(from, to)
   claim from.moved(motion) == to
-}
-
-spec fn Vector.toward(self, side: Direction) -> Int {
-  if side.is_positive { @along(side.axis) } else { -@along(side.axis) }
-}
-
-// How far a box reaches in a direction.
-spec fn Cuboid.level(self, side: Direction) -> Int {
-  (if side.is_positive { @high } else { @low }).exact().toward(side)
 }
 
 proof fn reaches_as_far(move: Move, a: Shape, b: Shape, side: Direction) {

@@ -113,15 +113,6 @@ fn Allowed.permits_just(self, set: OrientationSet) -> Bool {
   all_orientations.all(each => @permits(each) == set.has(each))
 }
 
-// The identity counts as listed, whether or not it's written.
-pub spec fn is_listed(orientation: Orientation, orientations: [Orientation]) -> Bool {
-  orientation == Orientation.identity() or orientations.has(orientation)
-}
-
-spec fn Allowed.permits_the_same_as(self, other: Allowed) -> Bool {
-  every each: Orientation { @permits(each) == other.permits(each) }
-}
-
 pub proof fn a_lists_order_and_repeats_make_no_difference(a: [Orientation], b: [Orientation]) {
   require every each: Orientation { is_listed(each, a) == is_listed(each, b) }
   claim (Allowed.only(a) succeeds) == (Allowed.only(b) succeeds)

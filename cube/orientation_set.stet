@@ -47,22 +47,6 @@ fn OrientationSet.list(self) -> List<Orientation> {
   by_rank.filter(each => @has(each))
 }
 
-// Whether it has the identity, and every combination of its members.
-spec fn OrientationSet.is_complete(self) -> Bool {
-  opaque
-  @has(Orientation.identity()) and every first: Orientation {
-    every next: Orientation {
-      if @has(first) and @has(next) { @has(first.then(next)) }
-    }
-  }
-}
-
-spec fn OrientationSet.is_within(self, other: OrientationSet) -> Bool {
-  every orientation: Orientation {
-    if @has(orientation) { other.has(orientation) }
-  }
-}
-
 fn OrientationSet.with_identity(listed: [Orientation]) -> OrientationSet {
   claim every each: Orientation {
     result.has(each) == (each == Orientation.identity() or listed.has(each))

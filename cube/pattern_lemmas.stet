@@ -105,18 +105,6 @@ proof fn carrying_patterns_goes_back(move: Move, a: Pattern, b: Pattern) {
   }
 }
 
-// Whether every cell lands on a spot that has its pick, and every spot is landed on in that way.
-spec fn Move.carries_picks(self, from: Pattern, spots: [Spot]) -> Bool {
-  (every i, cell in from.shape.cells {
-    any spot in spots { @takes(cell, spot.cell) and spot.pick == from.tiles.picks[i] }
-  })
-    and every spot in spots {
-      any i, cell in from.shape.cells {
-        @takes(cell, spot.cell) and spot.pick == from.tiles.picks[i]
-      }
-    }
-}
-
 proof fn spots_make_a_shape(
   move: Move,
   from: Pattern,
@@ -168,21 +156,6 @@ proof fn spots_make_a_tile_list(
   }
 }
 
-// Whether the spots say just what the entries do, and use all of the palette.
-spec fn stand_for(palette: [Tile], spots: [Spot], entries: [(Cell, Tile)]) -> Bool {
-  (every spot in spots {
-    spot.pick < palette.size and entries.has((spot.cell, palette[spot.pick]))
-  })
-    and (every entry in entries {
-      any spot in spots {
-        spot.pick < palette.size and entry == (spot.cell, palette[spot.pick])
-      }
-    })
-    and every place in 0..palette.size {
-      any spot in spots { spot.pick == place }
-    }
-}
-
 proof fn relating_patterns_goes_back(allowed: Allowed, a: Pattern, b: Pattern) {
   require allowed.relates_patterns(a, b)
   claim allowed.relates_patterns(b, a)
@@ -231,13 +204,6 @@ proof fn patterns_are_in_one_order(a: Pattern, b: Pattern, c: Pattern) {
   claim if a <= b and b <= c { a <= c }
   claim (a < b) == not (b <= a)
   claim if a <= b and b <= a { a == b }
-}
-
-spec fn are_in_bounds(misses: [Miss], from: Pattern, to: Pattern) -> Bool {
-  opaque
-  every miss in misses {
-    miss.from.is_in(from.shape.bounds) and miss.to.is_in(to.shape.bounds)
-  }
 }
 
 proof fn spans_turn_back(orientation: Orientation, from: Cuboid, to: Cuboid) {

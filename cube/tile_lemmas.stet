@@ -74,13 +74,6 @@ proof fn an_unturned_tile_stays(tile: Tile) {
   every_rank_is_used(again.rank)
 }
 
-spec fn Kind.is_first_alike(self, rank: Rank) -> Bool {
-  opaque
-  every other: Orientation {
-    if @looks_alike(other, by_rank[rank]) { rank <= other.rank() }
-  }
-}
-
 proof fn looking_alike_is_an_equivalence(
   kind: Kind,
   a: Orientation,

@@ -62,10 +62,3 @@ fn TileList.at(self, index: Int) -> Tile {
 
   @palette[@picks[index]]
 }
-
-// Whether they pick each place in a palette of this size, and no other.
-spec fn picks_every_place(picks: [u32], size: Int) -> Bool {
-  size <= 1 << 32 and (every pick in picks { pick < size }) and every place in 0..size {
-    any pick in picks { pick == place }
-  }
-}

@@ -55,11 +55,6 @@ fn flat_line(mirror: cube.Plane) -> Line {
   Line { slope, level: mirror.level }
 }
 
-// A flat motion's mirror stands square to the layer, and its normal starts with a positive step.
-spec fn is_upright(mirror: cube.Plane) -> Bool {
-  mirror.normal.z == 0 and (mirror.normal.x, mirror.normal.y) is (1, _) | (0, 1)
-}
-
 proof fn is_described_in_its_layer(motion: cube.Motion) {
   require motion.orientation.z == :plus_z, motion.offset.z == 0
   claim match motion.describe() {

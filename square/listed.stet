@@ -83,11 +83,6 @@ pub fn Allowed.only(orientations: [Orientation]) -> Allowed fails NotClosed {
   Allowed.all().first_where(named => named.solid() == layer) else :listed(Listed { layer })
 }
 
-// The identity counts as listed, whether or not it's written.
-pub spec fn is_listed(orientation: Orientation, orientations: [Orientation]) -> Bool {
-  orientation == Orientation.identity() or orientations.has(orientation)
-}
-
 proof fn listing_carries_over(flat: [Orientation]) {
   spec solid = flat.map(each => each.solid())
   claim every each: Orientation { solid.has(each.solid()) == flat.has(each) }

@@ -140,15 +140,6 @@ pub fn Pattern.motion_onto(self, target: Pattern, allowed: Allowed) -> Motion? f
   flat_motion(motion)
 }
 
-spec fn is_a_layer(pattern: cube.Pattern) -> Bool {
-  pattern.bounds().low.z == 0 and pattern.bounds().high.z == 0 and has_flat_tiles(pattern)
-}
-
-spec fn has_flat_tiles(pattern: cube.Pattern) -> Bool {
-  opaque
-  every i in 0..pattern.shape().cells.size { lies_flat(pattern.tile(i)) }
-}
-
 proof fn flat_entries_make_a_layer(entries: [(cube.Cell, cube.Tile)], pattern: cube.Pattern) {
   require every entry in entries { entry.0.z == 0 and lies_flat(entry.1) }
   require every i, cell in pattern.shape().cells { entries.has((cell, pattern.tile(i))) }

@@ -95,21 +95,6 @@ pub fn Tile.moved(self, motion: Motion) -> Tile {
   Tile { layer }
 }
 
-pub spec fn Kind.has_symmetry(self, orientation: Orientation) -> Bool {
-  @layer.has_symmetry(orientation.solid())
-}
-
-spec fn is_flat(kind: cube.Kind) -> Bool {
-  every each: cube.Orientation {
-    if kind.has_symmetry(each) { each.z == :plus_z }
-  }
-}
-
-spec fn lies_flat(tile: cube.Tile) -> Bool {
-  opaque
-  is_flat(tile.kind()) and tile.orientation().z == :plus_z
-}
-
 proof fn stone_has_every_flat_symmetry() {
   claim every each: cube.Orientation { stone.has_symmetry(each) == (each.z == :plus_z) }
 }

@@ -1,6 +1,6 @@
 // What a description means, in textbook geometry that shares nothing with the code that works one
-// out. None of it is compiled. Points are in twelfths of a cell, and nothing here divides, so no
-// answer that was rounded can pass.
+// out. Points are in twelfths of a cell, and nothing here divides, so no answer that was rounded
+// can pass.
 part of cube
 
 // Whether doing what it says takes one point to the other.
@@ -77,3 +77,12 @@ pub spec fn Plane.reflects(self, from: Vector, to: Vector) -> Bool {
 }
 
 pub spec fn Heading.exact(self) -> Vector { Vector { x: @x, y: @y, z: @z } }
+
+// The rest are about how a description is worked out, and nothing above uses them.
+
+// Whether a grid can turn by this angle about this heading.
+spec fn Heading.allows(self, degrees: Int) -> Bool {
+  (degrees, @squared_length()) is (90, 1) | (120, 3) | (180, 1) | (180, 2)
+}
+
+spec fn Twelfths.exact(self) -> Vector { Vector { x: @x, y: @y, z: @z } }

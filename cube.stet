@@ -44,3 +44,10 @@ part cube/terms/pattern
 part cube/terms/shape
 part cube/terms/tile
 part cube/terms/vector
+
+part cube/laws/allowed
+part cube/laws/description
+part cube/laws/motion
+part cube/laws/pattern
+part cube/laws/shape
+part cube/laws/tile

@@ -59,23 +59,3 @@ fn Shape.bounds_when(self, orientation: Orientation) -> Cuboid {
     },
   }
 }
-
-pub proof fn canonical_forms_match_exactly_when_related(allowed: Allowed, a: Shape, b: Shape) {
-  claim (a.canonical(allowed) == b.canonical(allowed)) == allowed.relates(a, b)
-
-  (a_form, b_form) = (a.canonical(allowed), b.canonical(allowed))
-
-  // Related shapes have the same variants, so each one's form is no greater than the other's.
-  if allowed.relates(a, b) {
-    relating_goes_back(allowed, a, b)
-    relating_adds_up(allowed, a, b, b_form)
-    relating_adds_up(allowed, b, a, a_form)
-    prove a_form <= b_form and b_form <= a_form
-  }
-
-  // Shapes that share a form are joined by going from one to the form, and back to the other.
-  if a_form == b_form {
-    relating_goes_back(allowed, b, b_form)
-    relating_adds_up(allowed, a, a_form, b)
-  }
-}

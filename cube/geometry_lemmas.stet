@@ -90,13 +90,3 @@ proof fn finds_the_center(
     cases axis.heading.z
   }
 }
-
-internal proof fn a_description_takes_a_point_to_one_place(
-  description: Description,
-  from: Vector,
-  a: Vector,
-  b: Vector,
-) {
-  require description.takes(from, a), description.takes(from, b)
-  claim a == b
-}

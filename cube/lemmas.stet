@@ -301,3 +301,17 @@ proof fn filtering_adds_no_repeats(allowed: Allowed, all: [Orientation]) {
 
   if all.size > 0 { filtering_adds_no_repeats(allowed, all[..all.size - 1]) }
 }
+
+proof fn a_box_fits_if_its_corners_do(motion: Motion, a: Cell, b: Cell) {
+  spec box = Cuboid.between(a, b)
+
+  require motion.image(a.exact()).fits(), motion.image(b.exact()).fits()
+
+  claim motion.image(box.low.exact()).fits() and motion.image(box.high.exact()).fits()
+}
+
+proof fn a_box_follows_its_corners(motion: Motion, a: Cell, b: Cell) {
+  claim if Cuboid.between(a, b).moved(motion) returns moved {
+    moved == Cuboid.between(a.moved(motion), b.moved(motion))
+  }
+}

@@ -67,52 +67,3 @@ pub fn Pattern.orientations(self, allowed: Allowed) -> List<Pattern> {
 
   found
 }
-
-pub proof fn pattern_forms_match_exactly_when_related(allowed: Allowed, a: Pattern, b: Pattern) {
-  claim (a.canonical(allowed) == b.canonical(allowed)) == allowed.relates_patterns(a, b)
-
-  (a_form, b_form) = (a.canonical(allowed), b.canonical(allowed))
-
-  // Related patterns have the same variants, so each one's form is no greater than the other's.
-  if allowed.relates_patterns(a, b) {
-    relating_patterns_goes_back(allowed, a, b)
-    relating_patterns_adds_up(allowed, a, b, b_form)
-    relating_patterns_adds_up(allowed, b, a, a_form)
-    prove a_form <= b_form and b_form <= a_form
-    patterns_are_in_one_order(a_form, b_form, a_form)
-  }
-
-  // Patterns that share a form are joined by going from one to the form, and back to the other.
-  if a_form == b_form {
-    relating_patterns_goes_back(allowed, b, b_form)
-    relating_patterns_adds_up(allowed, a, a_form, b)
-  }
-}
-
-pub proof fn a_form_has_the_bare_shapes_form(allowed: Allowed, pattern: Pattern) {
-  claim pattern.canonical(allowed).shape() == pattern.shape().canonical(allowed)
-
-  (form, bare) = (pattern.canonical(allowed), pattern.shape().canonical(allowed))
-
-  // The form's shape is one of the bare shape's variants, and the bare form is the least of those.
-  prove bare <= form.shape()
-
-  // The move that makes the bare form also makes a pattern, and the form is no greater than that.
-  prove every move: Move {
-    if allowed.permits(move.orientation) and move.carries(pattern.shape.cells, bare.cells) {
-      form.shape() <= bare
-    }
-  } by {
-    rival = pattern.oriented(move.orientation)
-    is_oriented_by(move, pattern.shape(), bare)
-    is_oriented_by(
-      Move.placing(move.orientation, pattern.bounds(), rival.bounds().low.exact()),
-      pattern.shape(),
-      rival.shape(),
-    )
-    prove allowed.relates_patterns(pattern, rival)
-    prove form <= rival
-  }
-
-  shapes_are_in_one_order(bare, form.shape(), bare)
-}

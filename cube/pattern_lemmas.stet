@@ -1,41 +1,6 @@
 // The laws of patterns, and the steps behind their claims.
 part of cube
 
-pub proof fn patterns_are_equal_by_cells_and_tiles(a: Pattern, b: Pattern) {
-  require a.shape() == b.shape(), every i in 0..a.shape().cells.size { a.tile(i) == b.tile(i) }
-  claim a == b
-
-  same_members_sorted(a.tiles.palette, b.tiles.palette, (x, y) => x < y)
-}
-
-pub proof fn composing_moves_patterns_in_order(first: Motion, next: Motion, pattern: Pattern) {
-  claim if first.then(next) returns both
-      and pattern.moved(first) returns between
-      and between.moved(next) returns end {
-    pattern.moved(both) == end
-  }
-
-  if first.then(next) returns both
-      and pattern.moved(first) returns between
-      and between.moved(next) returns end {
-    carrying_patterns_adds_up(first.exact(), next.exact(), pattern, between, end)
-    prove both.exact() == first.exact().then(next.exact())
-    a_pattern_lands_where_it_is_carried(both, pattern, end)
-  }
-}
-
-pub proof fn an_inverse_puts_patterns_back(motion: Motion, pattern: Pattern) {
-  claim if motion.inverse() returns back and pattern.moved(motion) returns moved {
-    moved.moved(back) == pattern
-  }
-
-  if motion.inverse() returns back and pattern.moved(motion) returns moved {
-    carrying_patterns_goes_back(motion.exact(), pattern, moved)
-    prove back.exact() == motion.exact().inverse()
-    a_pattern_lands_where_it_is_carried(back, moved, pattern)
-  }
-}
-
 proof fn a_pattern_lands_where_it_is_carried(motion: Motion, from: Pattern, to: Pattern) {
   require motion.exact().carries_pattern(from, to)
   claim from.moved(motion) == to
@@ -209,24 +174,6 @@ proof fn patterns_are_in_one_order(a: Pattern, b: Pattern, c: Pattern) {
 proof fn spans_turn_back(orientation: Orientation, from: Cuboid, to: Cuboid) {
   require to.span() == orientation.image(from.span()).magnitudes()
   claim from.span() == orientation.inverse().image(to.span()).magnitudes()
-}
-
-// The harm to rule out: a move loses a tile, makes one up, or leaves one facing the old way.
-pub proof fn a_place_keeps_what_it_holds(move: Move, a: Pattern, b: Pattern, from: Cell, to: Cell) {
-  require move.carries_pattern(a, b), move.takes(from, to)
-  claim b.tile_at(to) == a.tile_at(from)?.turned(move.orientation)
-
-  prove every cell in a.shape.cells {
-    every target in b.shape.cells {
-      if move.takes(cell, target) { (cell == from) == (target == to) }
-    }
-  } by {
-    keeps_cells_apart(move, cell, target, from, to)
-  }
-
-  if a.shape.cells.find(from) is some(i) and b.shape.cells.find(to) is some(j) {
-    prove move.orientation.takes(a.tile(i), b.tile(j))
-  }
 }
 
 proof fn staying_put_keeps_a_pattern(pattern: Pattern) {

@@ -78,35 +78,3 @@ fn Shape.refilled(self, orientation: Orientation, bounds: Cuboid) -> Shape {
   proof bounds_follow_cells(move, @cells, @bounds, cells, bounds)
   Shape { bounds, cells }
 }
-
-pub proof fn composing_moves_shapes_in_order(first: Motion, next: Motion, shape: Shape) {
-  claim if first.then(next) returns both
-      and shape.moved(first) returns between
-      and between.moved(next) returns end {
-    shape.moved(both) == end
-  }
-
-  if first.then(next) returns both
-      and shape.moved(first) returns between
-      and between.moved(next) returns end {
-    carrying_adds_up(first.exact(), next.exact(), shape.cells, between.cells, end.cells)
-    prove both.exact() == first.exact().then(next.exact())
-    carrying_takes_bounds(both.exact(), shape, end)
-    prove shape.moved(both) succeeds
-    a_move_has_one_result(both.exact(), shape, shape.moved(both), end)
-  }
-}
-
-pub proof fn an_inverse_puts_shapes_back(motion: Motion, shape: Shape) {
-  claim if motion.inverse() returns back and shape.moved(motion) returns moved {
-    moved.moved(back) == shape
-  }
-
-  if motion.inverse() returns back and shape.moved(motion) returns moved {
-    carrying_goes_back(motion.exact(), shape.cells, moved.cells)
-    prove back.exact() == motion.exact().inverse()
-    carrying_takes_bounds(back.exact(), moved, shape)
-    a_box_lands_where_it_is_taken(back, moved.bounds, shape.bounds)
-    a_move_has_one_result(back.exact(), moved, moved.moved(back), shape)
-  }
-}

@@ -31,3 +31,9 @@ part square/terms/motion
 part square/terms/pattern
 part square/terms/tile
 part square/terms/vector
+
+part square/laws/allowed
+part square/laws/motion
+part square/laws/pattern
+part square/laws/shape
+part square/laws/tile

@@ -89,20 +89,3 @@ proof fn listing_carries_over(flat: [Orientation]) {
   claim every each: Orientation { cube.is_listed(each.solid(), solid) == is_listed(each, flat) }
   claim every each in solid { each.z == :plus_z }
 }
-
-pub proof fn a_named_choices_list_is_that_choice(named: Allowed, listed: [Orientation]) {
-  require named is not :listed(_)
-  require every each: Orientation { is_listed(each, listed) == named.permits(each) }
-  claim Allowed.only(listed) returns allowed and allowed == named
-
-  solid = listed.map(each => each.solid())
-  prove every each: cube.Orientation {
-    cube.is_listed(each, solid) == named.solid().permits(each)
-  } by {
-    if each.z == :plus_z {
-      prove is_listed(flat_orientation(each), listed) == named.permits(flat_orientation(each))
-    }
-  }
-
-  cube.a_named_choices_list_is_that_choice(named.solid(), solid)
-}

@@ -17,22 +17,18 @@ part cube/description
 part cube/direction
 part cube/face
 part cube/formats
-part cube/geometry_lemmas
 part cube/kind
-part cube/lemmas
 part cube/listed
 part cube/motion
 part cube/orientation
 part cube/orientation_set
 part cube/pattern
 part cube/pattern_forms
-part cube/pattern_lemmas
 part cube/pattern_symmetry
 part cube/point
 part cube/shape
 part cube/symmetry
 part cube/tile
-part cube/tile_lemmas
 part cube/tile_list
 
 part cube/terms/allowed
@@ -51,3 +47,13 @@ part cube/laws/motion
 part cube/laws/pattern
 part cube/laws/shape
 part cube/laws/tile
+
+part cube/lemmas/allowed
+part cube/lemmas/cuboid
+part cube/lemmas/description
+part cube/lemmas/motion
+part cube/lemmas/orientation
+part cube/lemmas/orientation_set
+part cube/lemmas/pattern
+part cube/lemmas/shape
+part cube/lemmas/tile

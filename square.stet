@@ -37,3 +37,9 @@ part square/laws/motion
 part square/laws/pattern
 part square/laws/shape
 part square/laws/tile
+
+part square/lemmas/allowed
+part square/lemmas/description
+part square/lemmas/pattern
+part square/lemmas/shape
+part square/lemmas/tile

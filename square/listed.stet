@@ -82,10 +82,3 @@ pub fn Allowed.only(orientations: [Orientation]) -> Allowed fails NotClosed {
 
   Allowed.all().first_where(named => named.solid() == layer) else :listed(Listed { layer })
 }
-
-proof fn listing_carries_over(flat: [Orientation]) {
-  spec solid = flat.map(each => each.solid())
-  claim every each: Orientation { solid.has(each.solid()) == flat.has(each) }
-  claim every each: Orientation { cube.is_listed(each.solid(), solid) == is_listed(each, flat) }
-  claim every each in solid { each.z == :plus_z }
-}

@@ -156,16 +156,3 @@ pub fn Shape.motion_onto(self, target: Shape, allowed: Allowed) -> Motion? fails
   proof cube.carrying_takes_bounds(motion.exact(), @layer, target.layer)
   flat_motion(motion)
 }
-
-proof fn stays_flat(allowed: Allowed, flat: cube.Shape, other: cube.Shape) {
-  require flat.bounds.low.z == flat.bounds.high.z, allowed.solid().relates(flat, other)
-  claim other.bounds.low.z == other.bounds.high.z
-
-  prove every move: cube.Move {
-    if move.orientation.z == :plus_z and move.carries(flat.cells, other.cells) {
-      other.bounds.low.z == other.bounds.high.z
-    }
-  } by {
-    cube.carrying_takes_bounds(move, flat, other)
-  }
-}

@@ -94,7 +94,3 @@ pub fn Tile.moved(self, motion: Motion) -> Tile {
   proof a_tile_stays_flat(motion.solid().orientation, @layer, layer)
   Tile { layer }
 }
-
-proof fn stone_has_every_flat_symmetry() {
-  claim every each: cube.Orientation { stone.has_symmetry(each) == (each.z == :plus_z) }
-}

@@ -1,4 +1,4 @@
-// The steps behind the claims on shapes.
+// The steps behind the claims and laws on shapes.
 part of cube
 
 proof fn bounds_follow_cells(
@@ -31,46 +31,6 @@ proof fn bounds_follow_cells(
   }
 }
 
-proof fn stays_inside(move: Move, box: Cuboid, moved: Cuboid, cell: Cell, target: Cell) {
-  require move.takes_box(box, moved), move.takes(cell, target), box.has(cell)
-  claim moved.has(target)
-}
-
-proof fn stays_level(
-  move: Move,
-  box: Cuboid,
-  moved: Cuboid,
-  cell: Cell,
-  target: Cell,
-  side: Direction,
-) {
-  require move.takes_box(box, moved), move.takes(cell, target)
-  require box.is_touched(move.orientation.inverse().apply(side), cell)
-  claim moved.is_touched(side, target)
-}
-
-proof fn keeps_cells_apart(move: Move, a: Cell, a_target: Cell, b: Cell, b_target: Cell) {
-  require move.takes(a, a_target), move.takes(b, b_target)
-  claim (a == b) == (a_target == b_target)
-}
-
-proof fn steps_add_up(first: Move, next: Move, a: Cell, b: Cell, c: Cell) {
-  require first.takes(a, b), next.takes(b, c)
-  claim first.then(next).takes(a, c)
-
-  prove next.image(first.image(a.exact())) == c.exact()
-
-  turning_keeps_sums(next.orientation, first.orientation.image(a.exact()), first.shift)
-}
-
-proof fn turning_keeps_sums(orientation: Orientation, a: Vector, b: Vector) {
-  claim orientation.image(a.plus(b)) == orientation.image(a).plus(orientation.image(b))
-}
-
-proof fn a_step_goes_back(move: Move, a: Cell, b: Cell) {
-  claim move.inverse().takes(b, a) == move.takes(a, b)
-}
-
 proof fn carrying_adds_up(first: Move, next: Move, a: [Cell], b: [Cell], c: [Cell]) {
   require first.carries(a, b), next.carries(b, c)
   claim first.then(next).carries(a, c)
@@ -94,16 +54,6 @@ proof fn carrying_goes_back(move: Move, a: [Cell], b: [Cell]) {
     every y in b { move.inverse().takes(y, x) == move.takes(x, y) }
   } by {
     a_step_goes_back(move, x, y)
-  }
-}
-
-// A closed list has each orientation's inverse, for the same reason that a kind's symmetries do.
-proof fn permitting_goes_back(allowed: Allowed, orientation: Orientation) {
-  require allowed.permits(orientation)
-  claim allowed.permits(orientation.inverse())
-
-  if allowed is :listed(listed) {
-    symmetries_go_back(Kind { number: 0, symmetries: listed.set }, orientation)
   }
 }
 
@@ -162,11 +112,6 @@ internal proof fn carrying_takes_bounds(move: Move, a: Shape, b: Shape) {
   levels_settle_a_box(move, a.bounds, b.bounds)
 }
 
-proof fn a_box_lands_where_it_is_taken(motion: Motion, from: Cuboid, to: Cuboid) {
-  require motion.exact().takes_box(from, to)
-  claim from.moved(motion) == to
-}
-
 proof fn reaches_as_far(move: Move, a: Shape, b: Shape, side: Direction) {
   require move.carries(a.cells, b.cells)
 
@@ -187,31 +132,9 @@ proof fn reaches_as_far(move: Move, a: Shape, b: Shape, side: Direction) {
   level_is_furthest(b, side)
 }
 
-proof fn moves_as_far(move: Move, cell: Cell, target: Cell, side: Direction) {
-  require move.takes(cell, target)
-  claim target.exact().toward(side)
-    == cell.exact().toward(move.orientation.inverse().apply(side)) + move.shift.toward(side)
-}
-
 proof fn level_is_furthest(shape: Shape, side: Direction) {
   claim every cell in shape.cells { cell.exact().toward(side) <= shape.bounds.level(side) }
   claim any cell in shape.cells { cell.exact().toward(side) == shape.bounds.level(side) }
-}
-
-proof fn levels_settle_a_box(move: Move, a: Cuboid, b: Cuboid) {
-  require every side: Direction {
-    b.level(side) == a.level(move.orientation.inverse().apply(side)) + move.shift.toward(side)
-  }
-
-  claim move.takes_box(a, b)
-
-  back = move.orientation.inverse()
-  prove b.level(:plus_x) == a.level(back.apply(:plus_x)) + move.shift.toward(:plus_x)
-  prove b.level(:plus_y) == a.level(back.apply(:plus_y)) + move.shift.toward(:plus_y)
-  prove b.level(:plus_z) == a.level(back.apply(:plus_z)) + move.shift.toward(:plus_z)
-  prove b.level(:minus_x) == a.level(back.apply(:minus_x)) + move.shift.toward(:minus_x)
-  prove b.level(:minus_y) == a.level(back.apply(:minus_y)) + move.shift.toward(:minus_y)
-  prove b.level(:minus_z) == a.level(back.apply(:minus_z)) + move.shift.toward(:minus_z)
 }
 
 // A move makes only one shape of another.
@@ -282,36 +205,4 @@ proof fn is_among_orientations(shape: Shape, allowed: Allowed, found: [Shape], o
 
 proof fn staying_put_is_a_symmetry(cells: [Cell]) {
   claim Motion.identity().exact().carries(cells, cells)
-}
-
-proof fn every_orientation_is_listed() {
-  claim every orientation: Orientation { all_orientations.has(orientation) }
-}
-
-proof fn filtering_keeps_the_first(allowed: Allowed, all: [Orientation]) {
-  require all.size > 0, all[0] == Orientation.identity()
-
-  spec kept = all.filter(orientation => allowed.permits(orientation))
-  claim kept.size > 0 and kept[0] == Orientation.identity()
-}
-
-proof fn filtering_adds_no_repeats(allowed: Allowed, all: [Orientation]) {
-  require all.all_distinct(each => each)
-  claim all.filter(orientation => allowed.permits(orientation)).all_distinct(each => each)
-
-  if all.size > 0 { filtering_adds_no_repeats(allowed, all[..all.size - 1]) }
-}
-
-proof fn a_box_fits_if_its_corners_do(motion: Motion, a: Cell, b: Cell) {
-  spec box = Cuboid.between(a, b)
-
-  require motion.image(a.exact()).fits(), motion.image(b.exact()).fits()
-
-  claim motion.image(box.low.exact()).fits() and motion.image(box.high.exact()).fits()
-}
-
-proof fn a_box_follows_its_corners(motion: Motion, a: Cell, b: Cell) {
-  claim if Cuboid.between(a, b).moved(motion) returns moved {
-    moved == Cuboid.between(a.moved(motion), b.moved(motion))
-  }
 }

@@ -1,4 +1,4 @@
-// The steps behind the claims on descriptions.
+// The steps behind the claims and laws on descriptions.
 part of cube
 
 // An axis that's placed as `describe_unflipped` places it takes the origin to the right place. With

@@ -1,4 +1,4 @@
-// The laws of kinds and tiles, and the steps behind their claims.
+// The steps behind the claims and laws on kinds and tiles.
 part of cube
 
 proof fn turns_of_a_tile_add_up(tile: Tile, first: Orientation, next: Orientation) {
@@ -102,40 +102,4 @@ proof fn a_detour_says_what_looks_alike(
 
   ranks_name_orientations(orientation)
   looks_alike_by_a_detour(kind, by_rank[rank], orientation)
-}
-
-// Doing any orientation four or six times undoes it, so its inverse is among its combinations.
-proof fn symmetries_go_back(kind: Kind, once: Orientation) {
-  claim if kind.has_symmetry(once) { kind.has_symmetry(once.inverse()) }
-
-  twice = once.then(once)
-  thrice = twice.then(once)
-  prove once.inverse() == thrice or once.inverse() == thrice.then(twice)
-  symmetries_combine(kind, once, once)
-}
-
-proof fn composing_is_associative(a: Orientation, b: Orientation, c: Orientation) {
-  claim a.then(b).then(c) == a.then(b.then(c))
-}
-
-proof fn orientations_cancel(a: Orientation) {
-  claim a.then(a.inverse()) == Orientation.identity()
-    and a.inverse().then(a) == Orientation.identity()
-  claim a.then(Orientation.identity()) == a and Orientation.identity().then(a) == a
-}
-
-proof fn ranks_name_orientations(orientation: Orientation) {
-  claim by_rank[orientation.rank()] == orientation
-}
-
-proof fn every_rank_is_used(rank: Rank) { claim by_rank[rank].rank() == rank }
-
-proof fn listing_keeps_the_order(set: OrientationSet, all: [Orientation]) {
-  require all.all_distinct(each => each)
-
-  spec kept = all.filter(each => set.has(each))
-  claim kept.all_distinct(each => each)
-  claim if all.size > 0 and set.has(all[0]) { kept.size > 0 and kept[0] == all[0] }
-
-  if all.size > 0 { listing_keeps_the_order(set, all[..all.size - 1]) }
 }

@@ -1,4 +1,4 @@
-// The laws of patterns, and the steps behind their claims.
+// The steps behind the claims and laws on patterns.
 part of cube
 
 proof fn a_pattern_lands_where_it_is_carried(motion: Motion, from: Pattern, to: Pattern) {
@@ -43,14 +43,6 @@ proof fn carrying_patterns_adds_up(first: Move, next: Move, a: Pattern, b: Patte
       turns_of_a_tile_add_up(a.tile(i), first.orientation, next.orientation)
     }
   }
-}
-
-proof fn the_last_step_is_left(first: Move, next: Move, a: Cell, b: Cell, c: Cell) {
-  require first.takes(a, b), first.then(next).takes(a, c)
-  claim next.takes(b, c)
-
-  turning_keeps_sums(next.orientation, first.orientation.image(a.exact()), first.shift)
-  prove next.image(first.image(a.exact())) == c.exact()
 }
 
 proof fn carrying_patterns_goes_back(move: Move, a: Pattern, b: Pattern) {
@@ -169,11 +161,6 @@ proof fn patterns_are_in_one_order(a: Pattern, b: Pattern, c: Pattern) {
   claim if a <= b and b <= c { a <= c }
   claim (a < b) == not (b <= a)
   claim if a <= b and b <= a { a == b }
-}
-
-proof fn spans_turn_back(orientation: Orientation, from: Cuboid, to: Cuboid) {
-  require to.span() == orientation.image(from.span()).magnitudes()
-  claim from.span() == orientation.inverse().image(to.span()).magnitudes()
 }
 
 proof fn staying_put_keeps_a_pattern(pattern: Pattern) {

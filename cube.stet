@@ -10,15 +10,14 @@ must not panic
 import ./gridmotion { Fraction, NoCells, OffGrid, OutOfRange }
 
 part cube/allowed
+part cube/allowed_formats
 part cube/canonical
 part cube/cell
 part cube/cuboid
 part cube/description
 part cube/direction
 part cube/face
-part cube/formats
 part cube/kind
-part cube/listed
 part cube/motion
 part cube/orientation
 part cube/orientation_set

@@ -16,10 +16,10 @@ import format
 import ./cube
 import ./gridmotion { Fraction, NoCells, OffGrid, OutOfRange }
 
+part square/allowed
+part square/allowed_formats
 part square/description
-part square/formats
 part square/grid
-part square/listed
 part square/motion
 part square/pattern
 part square/shape

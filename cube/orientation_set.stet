@@ -47,6 +47,30 @@ fn OrientationSet.list(self) -> List<Orientation> {
   by_rank.filter(each => @has(each))
 }
 
+// Two members whose combination isn't one.
+fn OrientationSet.first_gap(self) -> NotClosed? {
+  claim if result is some(gap) {
+    @has(gap.first) and @has(gap.next) and not @has(gap.first.then(gap.next))
+  }
+
+  claim if result is none and @has(Orientation.identity()) { @is_complete() }
+
+  members = @list()
+  for i, first in members {
+    invariant every a in members[..i] {
+      every b in members { @has(a.then(b)) }
+    }
+
+    for j, next in members {
+      invariant every b in members[..j] { @has(first.then(b)) }
+
+      if not @has(first.then(next)) { return NotClosed { first, next } }
+    }
+  }
+
+  none
+}
+
 fn OrientationSet.with_identity(listed: [Orientation]) -> OrientationSet {
   claim every each: Orientation {
     result.has(each) == (each == Orientation.identity() or listed.has(each))

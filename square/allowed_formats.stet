@@ -1,7 +1,8 @@
 // How a choice of allowed motions is read and written.
 part of square
 
-// An Allowed as a file has it. Its list may be any list, and is read by `Allowed.only`.
+// An Allowed as a file has it. Its list may be any list, and is read by `Allowed.only`. Callers
+// have saved these, so it has to keep its cases.
 pub type SavedAllowed = shifts | turns | turns_and_flips | listed(List<Orientation>)
 
 pub Allowed is StandIn {
@@ -26,12 +27,27 @@ pub Allowed is StandIn {
   }
 }
 
+// A program may also save a Listed by itself. This reader can't answer with a named choice, so it
+// refuses a named choice's list. An Allowed doesn't go through it.
+pub Listed is StandIn {
+  fn stand_in(self) -> List<Orientation> { Allowed.listed(self).orientations() }
+
+  rejection = "must be a list that `Allowed.only` keeps as listed"
+
+  fn from_stand_in(take orientations: List<Orientation>) -> Listed? {
+    allowed = Allowed.only(orientations) catch _ { return none }
+    if allowed is :listed(listed) { listed } else { none }
+  }
+}
+
 // An option or a column has no room for a case that holds a value, and Stet refuses a type that has
-// one. So these two lines go by the names alone.
+// one. So there, a choice is just its name, and a listed one is refused.
 pub Allowed is cli.Cli {
-  // With a name, std/cli takes it for a value that's read from one argument.
+  // std/cli would look at the type's cases, and refuse `listed`. Giving the type any name here
+  // makes it see one opaque value instead, and pass the option's argument to `get_from`.
   name_in_shapes = "square.Allowed"
 
+  // Every format has to have a writer, but a command line is only read, so nothing can call this.
   fn put_to(self, edit _out: format.Unused, _depth: format.Levels) {}
 
   fn get_from<I: format.Reader of cli.In>(edit input: I, _depth: format.Levels) -> Allowed? {

@@ -1,5 +1,46 @@
-// Choices of allowed motions that are made from a caller's own list.
+// The choice of which motions are allowed. allowed_formats.stet reads and writes it.
 part of square
+
+// The motions that leave a shape "the same". Shifts are always allowed. Puzzlers call a piece
+// fixed, one-sided or free under the first three. For any other choice, give your own list to
+// `Allowed.only`.
+pub type Allowed = shifts | turns | turns_and_flips | listed(Listed)
+
+// The three named choices. Stet gives `all` and `from_name` only to cases that hold nothing.
+pub fn Allowed.all() -> [Allowed; 3] { [:shifts, :turns, :turns_and_flips] }
+
+pub fn Allowed.from_name(name: Str) -> Allowed? {
+  Allowed.all().first_where(named => named.name == name)
+}
+
+pub fn Allowed.permits(self, orientation: Orientation) -> Bool {
+  claim result == @solid().permits(orientation.solid())
+
+  match self {
+    :shifts => orientation == Orientation.identity()
+    :turns => not orientation.is_flipped()
+    :turns_and_flips => true
+    :listed(listed) => listed.layer.permits(orientation.solid())
+  }
+}
+
+// The orientations that it permits, once each. The identity is first.
+pub fn Allowed.orientations(self) -> List<Orientation> {
+  claim every orientation: Orientation { result.has(orientation) == @permits(orientation) }
+  claim result.size > 0
+    and result[0] == Orientation.identity()
+    and result.all_distinct(each => each)
+
+  all_orientations.filter(orientation => @permits(orientation))
+}
+
+// The layer is kept upright, since turning it over would make a mirror image.
+pub table Allowed.solid(self) -> cube.Allowed {
+  :shifts          => :shifts
+  :turns           => :upright_turns(:z)
+  :turns_and_flips => :upright_turns_and_flips(:z)
+  :listed(listed)  => listed.layer
+}
 
 // What `Allowed.only` keeps of a list that none of the named choices matches.
 pub type Listed { layer: cube.Allowed }
@@ -11,18 +52,6 @@ Listed is Equal
 
 Listed is Shown {
   fn text(self) -> Text { "{Allowed.listed(self).orientations()}" }
-}
-
-// This is for a program that saves a Listed by itself. An Allowed is read in formats.stet.
-pub Listed is StandIn {
-  fn stand_in(self) -> List<Orientation> { Allowed.listed(self).orientations() }
-
-  rejection = "must be a list that `Allowed.only` keeps as listed"
-
-  fn from_stand_in(take orientations: List<Orientation>) -> Listed? {
-    allowed = Allowed.only(orientations) catch _ { return none }
-    if allowed is :listed(listed) { listed } else { none }
-  }
 }
 
 // These two are listed, but `first.then(next)` isn't. They may be the same orientation.

@@ -55,9 +55,8 @@ pub fn Allowed.orientations(self) -> List<Orientation> {
     and result.all_distinct(each => each)
 
   // Without these steps, the search goes through the whole table and is slow.
-  proof every_orientation_is_listed()
-  proof filtering_keeps_the_first(self, all_orientations)
-  proof filtering_adds_no_repeats(self, all_orientations)
+  proof all_orientations_misses_none()
+  proof filtering_keeps_the_order(all_orientations, orientation => @permits(orientation))
   all_orientations.filter(orientation => @permits(orientation))
 }
 
@@ -71,7 +70,7 @@ fn Orientation.keeps(self, axis: Axis) -> Bool {
 
 // What `Allowed.only` keeps of a list that none of the named choices matches.
 pub type Listed { set: OrientationSet }
-  claim @set.is_complete()
+  claim @set.is_closed()
 
 Listed is Equal
 
@@ -129,6 +128,6 @@ pub fn Allowed.only(orientations: [Orientation]) -> Allowed fails NotClosed {
 fn Allowed.permits_just(self, set: OrientationSet) -> Bool {
   claim result == every each: Orientation { @permits(each) == set.has(each) }
 
-  proof every_orientation_is_listed()
+  proof all_orientations_misses_none()
   all_orientations.all(each => @permits(each) == set.has(each))
 }

@@ -4,11 +4,11 @@ part of cube
 // which are the orientations that leave it looking the same. Kinds are equal when both of those
 // are.
 pub type Kind { number: Int, symmetries: OrientationSet }
-  claim @symmetries.is_complete()
+  claim @symmetries.is_closed()
 
 Kind is Ordered
 
-// List any of its symmetries, or none. The identity and all their combinations are added.
+// Give any of its symmetries, or none. The identity and all their combinations are added.
 pub fn Kind.new(number: Int, symmetries: [Orientation] = []) -> Kind {
   claim result.number() == number and every each in symmetries { result.has_symmetry(each) }
 
@@ -24,7 +24,7 @@ pub fn Kind.new(number: Int, symmetries: [Orientation] = []) -> Kind {
   Kind { number, symmetries: OrientationSet.generated_by(symmetries) }
 }
 
-// These are completed at build time, since a caller may ask for a ready-made kind at every cell.
+// These are worked out at build time, since a caller may ask for a ready-made kind at every cell.
 const stone = Kind(0, all_orientations)
 const arrow = Kind(0, all_orientations.filter(each => each.x == :plus_x))
 const pipe = Kind(0, all_orientations.filter(each => each.x.axis == :x))

@@ -1,4 +1,8 @@
 // Orientations as small numbers, and sets of them as bits, so that a tile is a small plain value.
+//
+// A set is closed if it has the identity and every combination of its members. A kind's symmetries
+// are closed, and so is a choice of allowed motions. A kind gets there by adding what's missing, in
+// `generated_by`, while a choice refuses a set in which `first_gap` finds something missing.
 part of cube
 
 type Rank = u8 where it < 48
@@ -43,7 +47,7 @@ fn OrientationSet.list(self) -> List<Orientation> {
   claim result.all_distinct(each => each)
   claim if @has(Orientation.identity()) { result.first() == Orientation.identity() }
 
-  proof listing_keeps_the_order(self, by_rank)
+  proof filtering_keeps_the_order(by_rank, each => @has(each))
   by_rank.filter(each => @has(each))
 }
 
@@ -53,7 +57,7 @@ fn OrientationSet.first_gap(self) -> NotClosed? {
     @has(gap.first) and @has(gap.next) and not @has(gap.first.then(gap.next))
   }
 
-  claim if result is none and @has(Orientation.identity()) { @is_complete() }
+  claim if result is none and @has(Orientation.identity()) { @is_closed() }
 
   members = @list()
   for i, first in members {
@@ -71,28 +75,28 @@ fn OrientationSet.first_gap(self) -> NotClosed? {
   none
 }
 
-fn OrientationSet.with_identity(listed: [Orientation]) -> OrientationSet {
+fn OrientationSet.with_identity(others: [Orientation]) -> OrientationSet {
   claim every each: Orientation {
-    result.has(each) == (each == Orientation.identity() or listed.has(each))
+    result.has(each) == (each == Orientation.identity() or others.has(each))
   }
 
   var set = OrientationSet {}
   set.add(Orientation.identity())
-  for orientation in listed { set.add(orientation) }
+  for orientation in others { set.add(orientation) }
   set
 }
 
-// The identity, these orientations, and all their combinations.
-fn OrientationSet.generated_by(listed: [Orientation]) -> OrientationSet {
+// The least closed set that has the seeds.
+fn OrientationSet.generated_by(seeds: [Orientation]) -> OrientationSet {
   claim terminates
-  claim result.is_complete() and every each in listed { result.has(each) }
+  claim result.is_closed() and every each in seeds { result.has(each) }
   claim every other: OrientationSet {
-    if other.is_complete() and listed.all(each => other.has(each)) { result.is_within(other) }
+    if other.is_closed() and seeds.all(each => other.has(each)) { result.is_within(other) }
   }
 
-  var found = OrientationSet.with_identity(listed)
+  var found = OrientationSet.with_identity(seeds)
   loop {
-    invariant found.has(Orientation.identity()) and every each in listed { found.has(each) }
+    invariant found.has(Orientation.identity()) and every each in seeds { found.has(each) }
 
     decreases (1 << 48) - found.bits
 
@@ -111,7 +115,7 @@ fn OrientationSet.with_pairs_combined(self) -> OrientationSet {
   }
 
   claim every other: OrientationSet {
-    if other.is_complete() and @is_within(other) { result.is_within(other) }
+    if other.is_closed() and @is_within(other) { result.is_within(other) }
   }
 
   var grown = self
@@ -124,7 +128,7 @@ fn OrientationSet.with_pairs_combined(self) -> OrientationSet {
 
       invariant every b in members[..j] { grown.has(first.then(b)) }
       invariant every other: OrientationSet {
-        if other.is_complete() and @is_within(other) { grown.is_within(other) }
+        if other.is_closed() and @is_within(other) { grown.is_within(other) }
       }
 
       grown.add(first.then(next))

@@ -96,7 +96,7 @@ pub fn Allowed.only(orientations: [Orientation]) -> Allowed fails NotClosed {
     }
   }
 
-  proof listing_carries_over(orientations)
+  proof a_list_carries_over(orientations)
   layer = cube.Allowed.only(orientations.map(each => each.solid())) catch gap {
     proof {
       first = flat_orientation(gap.first)

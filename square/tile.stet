@@ -8,7 +8,7 @@ pub type Kind { layer: cube.Kind }
 
 Kind is Ordered
 
-// List any of its symmetries, or none. The identity and all their combinations are added.
+// Give any of its symmetries, or none. The identity and all their combinations are added.
 pub fn Kind.new(number: Int, symmetries: [Orientation] = []) -> Kind {
   claim result.solid() == cube.Kind(number, symmetries.map(each => each.solid()))
 
@@ -17,7 +17,7 @@ pub fn Kind.new(number: Int, symmetries: [Orientation] = []) -> Kind {
   Kind { layer }
 }
 
-// These are completed at build time, since a caller may ask for a ready-made kind at every cell.
+// These are worked out at build time, since a caller may ask for a ready-made kind at every cell.
 const stone = cube.Kind(0, all_orientations.map(each => each.solid()))
 const arrow = Kind(0, all_orientations.filter(each => each.x == :plus_x))
 const pipe = Kind(0, all_orientations.filter(each => each.x.axis == :x))

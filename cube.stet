@@ -11,7 +11,6 @@ import ./gridmotion { Fraction, NoCells, OffGrid, OutOfRange }
 
 part cube/allowed
 part cube/allowed_formats
-part cube/canonical
 part cube/cell
 part cube/cuboid
 part cube/description
@@ -26,7 +25,8 @@ part cube/pattern_forms
 part cube/pattern_symmetry
 part cube/point
 part cube/shape
-part cube/symmetry
+part cube/shape_forms
+part cube/shape_symmetry
 part cube/tile
 part cube/tile_list
 

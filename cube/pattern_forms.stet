@@ -1,3 +1,4 @@
+// A pattern's canonical form and its orientations. shape_forms.stet does the same for a shape.
 part of cube
 
 // The one pattern that stands for all those that an allowed motion can make of this one. It's at
@@ -7,7 +8,7 @@ pub fn Pattern.canonical(self, allowed: Allowed) -> Pattern {
   claim every other: Pattern {
     if other.shape().is_at_origin() and allowed.relates_patterns(self, other) { result <= other }
   } by {
-    a_variant_is_an_orientation(allowed, self, other)
+    a_patterns_variant_is_an_orientation(allowed, self, other)
   }
 
   // As with a shape, most orientations lose by their bounds, before any cell is moved.
@@ -43,7 +44,7 @@ pub fn Pattern.orientations(self, allowed: Allowed) -> List<Pattern> {
   claim every other: Pattern {
     if other.shape().is_at_origin() and allowed.relates_patterns(self, other) { result.has(other) }
   } by {
-    a_variant_is_an_orientation(allowed, self, other)
+    a_patterns_variant_is_an_orientation(allowed, self, other)
   }
 
   claim result.all_distinct(each => each)

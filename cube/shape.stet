@@ -56,6 +56,31 @@ pub fn Shape.moved(self, motion: Motion) -> Shape fails OutOfRange {
   @refilled(motion.orientation, @bounds.moved(motion))
 }
 
+// The shape turned this way, with the low corner of its bounds at (0, 0, 0).
+pub fn Shape.oriented(self, orientation: Orientation) -> Shape {
+  claim result.is_at_origin() and result.bounds == @bounds_when(orientation)
+  claim Move.placing(orientation, @bounds, result.bounds.low.exact()).carries(@cells, result.cells)
+
+  @refilled(orientation, @bounds_when(orientation))
+}
+
+// The bounds that `oriented` gives.
+fn Shape.bounds_when(self, orientation: Orientation) -> Cuboid {
+  claim result.low == Cell(0, 0, 0)
+    and result.span() == orientation.image(@bounds.span()).magnitudes()
+
+  Cuboid { low, high } = @bounds
+  (x, y, z) = (high.x - low.x, high.y - low.y, high.z - low.z)
+  Cuboid {
+    low: Cell(0, 0, 0),
+    high: Cell {
+      x: Int(orientation.coordinate(:x, x, y, z).abs()),
+      y: Int(orientation.coordinate(:y, x, y, z).abs()),
+      z: Int(orientation.coordinate(:z, x, y, z).abs()),
+    },
+  }
+}
+
 // Turns the cells, and puts them in a box that has the size of the turned bounds.
 fn Shape.refilled(self, orientation: Orientation, bounds: Cuboid) -> Shape {
   spec move = Move.placing(orientation, @bounds, bounds.low.exact())

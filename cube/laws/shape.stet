@@ -11,11 +11,9 @@ pub proof fn composing_moves_shapes_in_order(first: Motion, next: Motion, shape:
   if first.then(next) returns both
       and shape.moved(first) returns between
       and between.moved(next) returns end {
-    carrying_adds_up(first.exact(), next.exact(), shape.cells, between.cells, end.cells)
+    carrying_shapes_adds_up(first.exact(), next.exact(), shape.cells, between.cells, end.cells)
     prove both.exact() == first.exact().then(next.exact())
-    carrying_takes_bounds(both.exact(), shape, end)
-    prove shape.moved(both) succeeds
-    a_move_has_one_result(both.exact(), shape, shape.moved(both), end)
+    a_shape_lands_where_it_is_carried(both, shape, end)
   }
 }
 
@@ -25,11 +23,9 @@ pub proof fn an_inverse_puts_shapes_back(motion: Motion, shape: Shape) {
   }
 
   if motion.inverse() returns back and shape.moved(motion) returns moved {
-    carrying_goes_back(motion.exact(), shape.cells, moved.cells)
+    carrying_shapes_goes_back(motion.exact(), shape.cells, moved.cells)
     prove back.exact() == motion.exact().inverse()
-    carrying_takes_bounds(back.exact(), moved, shape)
-    a_box_lands_where_it_is_taken(back, moved.bounds, shape.bounds)
-    a_move_has_one_result(back.exact(), moved, moved.moved(back), shape)
+    a_shape_lands_where_it_is_carried(back, moved, shape)
   }
 }
 
@@ -40,16 +36,16 @@ pub proof fn canonical_forms_match_exactly_when_related(allowed: Allowed, a: Sha
 
   // Related shapes have the same variants, so each one's form is no greater than the other's.
   if allowed.relates(a, b) {
-    relating_goes_back(allowed, a, b)
-    relating_adds_up(allowed, a, b, b_form)
-    relating_adds_up(allowed, b, a, a_form)
+    relating_shapes_goes_back(allowed, a, b)
+    relating_shapes_adds_up(allowed, a, b, b_form)
+    relating_shapes_adds_up(allowed, b, a, a_form)
     prove a_form <= b_form and b_form <= a_form
   }
 
   // Shapes that share a form are joined by going from one to the form, and back to the other.
   if a_form == b_form {
-    relating_goes_back(allowed, b, b_form)
-    relating_adds_up(allowed, a, a_form, b)
+    relating_shapes_goes_back(allowed, b, b_form)
+    relating_shapes_adds_up(allowed, a, a_form, b)
   }
 }
 

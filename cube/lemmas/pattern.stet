@@ -1,28 +1,19 @@
 // The steps behind the claims and laws on patterns.
+// The first group has its twins in shape.stet, in the same order.
 part of cube
 
-proof fn a_pattern_lands_where_it_is_carried(motion: Motion, from: Pattern, to: Pattern) {
-  require motion.exact().carries_pattern(from, to)
-  claim from.moved(motion) == to
+proof fn staying_put_keeps_a_pattern(pattern: Pattern) {
+  claim Motion.identity().exact().carries_pattern(pattern, pattern)
 
-  carrying_takes_bounds(motion.exact(), from.shape(), to.shape())
-  a_box_lands_where_it_is_taken(motion, from.bounds(), to.bounds())
-  a_move_makes_one_pattern(motion.exact(), from, from.moved(motion), to)
-}
-
-proof fn a_move_makes_one_pattern(move: Move, from: Pattern, a: Pattern, b: Pattern) {
-  require move.carries_pattern(from, a), move.carries_pattern(from, b)
-  claim a == b
-
-  a_move_has_one_result(move, from.shape(), a.shape(), b.shape())
-  prove every j, target in a.shape.cells { a.tile(j) == b.tile(j) } by {
-    if from.shape.cells.find_where(cell => move.takes(cell, target)) is some(i) {
-      prove move.orientation.takes(from.tile(i), a.tile(j))
-      prove move.orientation.takes(from.tile(i), b.tile(j))
+  stay = Motion.identity().exact()
+  staying_put_keeps_a_shape(pattern.shape.cells)
+  prove every i, cell in pattern.shape.cells {
+    every j, target in pattern.shape.cells {
+      if stay.takes(cell, target) { stay.orientation.takes(pattern.tile(i), pattern.tile(j)) }
     }
+  } by {
+    an_unturned_tile_stays(pattern.tile(i))
   }
-
-  patterns_are_equal_by_cells_and_tiles(a, b)
 }
 
 proof fn carrying_patterns_adds_up(first: Move, next: Move, a: Pattern, b: Pattern, c: Pattern) {
@@ -30,7 +21,7 @@ proof fn carrying_patterns_adds_up(first: Move, next: Move, a: Pattern, b: Patte
   claim first.then(next).carries_pattern(a, c)
 
   both = first.then(next)
-  carrying_adds_up(first, next, a.shape.cells, b.shape.cells, c.shape.cells)
+  carrying_shapes_adds_up(first, next, a.shape.cells, b.shape.cells, c.shape.cells)
   prove every i, x in a.shape.cells {
     every k, z in c.shape.cells {
       if both.takes(x, z) { both.orientation.takes(a.tile(i), c.tile(k)) }
@@ -50,7 +41,7 @@ proof fn carrying_patterns_goes_back(move: Move, a: Pattern, b: Pattern) {
   claim move.inverse().carries_pattern(b, a)
 
   back = move.inverse()
-  carrying_goes_back(move, a.shape.cells, b.shape.cells)
+  carrying_shapes_goes_back(move, a.shape.cells, b.shape.cells)
   prove every j, y in b.shape.cells {
     every i, x in a.shape.cells {
       if back.takes(y, x) { back.orientation.takes(b.tile(j), a.tile(i)) }
@@ -61,6 +52,82 @@ proof fn carrying_patterns_goes_back(move: Move, a: Pattern, b: Pattern) {
     a_tile_turns_back(a.tile(i), move.orientation)
   }
 }
+
+proof fn a_move_makes_one_pattern(move: Move, from: Pattern, a: Pattern, b: Pattern) {
+  require move.carries_pattern(from, a), move.carries_pattern(from, b)
+  claim a == b
+
+  a_move_makes_one_shape(move, from.shape(), a.shape(), b.shape())
+  prove every j, target in a.shape.cells { a.tile(j) == b.tile(j) } by {
+    if from.shape.cells.find_where(cell => move.takes(cell, target)) is some(i) {
+      prove move.orientation.takes(from.tile(i), a.tile(j))
+      prove move.orientation.takes(from.tile(i), b.tile(j))
+    }
+  }
+
+  patterns_are_equal_by_cells_and_tiles(a, b)
+}
+
+proof fn a_pattern_lands_where_it_is_carried(motion: Motion, from: Pattern, to: Pattern) {
+  require motion.exact().carries_pattern(from, to)
+  claim from.moved(motion) == to
+
+  carrying_takes_bounds(motion.exact(), from.shape(), to.shape())
+  a_box_lands_where_it_is_taken(motion, from.bounds(), to.bounds())
+  a_move_makes_one_pattern(motion.exact(), from, from.moved(motion), to)
+}
+
+proof fn relating_patterns_adds_up(allowed: Allowed, a: Pattern, b: Pattern, c: Pattern) {
+  require allowed.relates_patterns(a, b), allowed.relates_patterns(b, c)
+  claim allowed.relates_patterns(a, c)
+
+  prove every first: Move {
+    every next: Move {
+      if allowed.permits(first.orientation)
+          and first.carries_pattern(a, b)
+          and allowed.permits(next.orientation)
+          and next.carries_pattern(b, c) {
+        allowed.relates_patterns(a, c)
+      }
+    }
+  } by {
+    carrying_patterns_adds_up(first, next, a, b, c)
+  }
+}
+
+proof fn relating_patterns_goes_back(allowed: Allowed, a: Pattern, b: Pattern) {
+  require allowed.relates_patterns(a, b)
+  claim allowed.relates_patterns(b, a)
+
+  prove every move: Move {
+    if allowed.permits(move.orientation) and move.carries_pattern(a, b) {
+      allowed.relates_patterns(b, a)
+    }
+  } by {
+    carrying_patterns_goes_back(move, a, b)
+    permitting_goes_back(allowed, move.orientation)
+  }
+}
+
+proof fn a_patterns_variant_is_an_orientation(allowed: Allowed, pattern: Pattern, other: Pattern) {
+  require other.shape().is_at_origin(), allowed.relates_patterns(pattern, other)
+  claim any orientation in allowed.orientations() { other == pattern.oriented(orientation) }
+
+  prove every move: Move {
+    if move.carries_pattern(pattern, other) { other == pattern.oriented(move.orientation) }
+  } by {
+    carrying_takes_bounds(move, pattern.shape(), other.shape())
+    a_move_makes_one_pattern(move, pattern, other, pattern.oriented(move.orientation))
+  }
+}
+
+proof fn patterns_are_in_one_order(a: Pattern, b: Pattern, c: Pattern) {
+  claim if a <= b and b <= c { a <= c }
+  claim (a < b) == not (b <= a)
+  claim if a <= b and b <= a { a == b }
+}
+
+// The rest have no twins.
 
 proof fn spots_make_a_shape(
   move: Move,
@@ -110,69 +177,5 @@ proof fn spots_make_a_tile_list(
     }
   } by {
     keeps_cells_apart(move, a, spot.cell, b, spot.cell)
-  }
-}
-
-proof fn relating_patterns_goes_back(allowed: Allowed, a: Pattern, b: Pattern) {
-  require allowed.relates_patterns(a, b)
-  claim allowed.relates_patterns(b, a)
-
-  prove every move: Move {
-    if allowed.permits(move.orientation) and move.carries_pattern(a, b) {
-      allowed.relates_patterns(b, a)
-    }
-  } by {
-    carrying_patterns_goes_back(move, a, b)
-    permitting_goes_back(allowed, move.orientation)
-  }
-}
-
-proof fn relating_patterns_adds_up(allowed: Allowed, a: Pattern, b: Pattern, c: Pattern) {
-  require allowed.relates_patterns(a, b), allowed.relates_patterns(b, c)
-  claim allowed.relates_patterns(a, c)
-
-  prove every first: Move {
-    every next: Move {
-      if allowed.permits(first.orientation)
-          and first.carries_pattern(a, b)
-          and allowed.permits(next.orientation)
-          and next.carries_pattern(b, c) {
-        allowed.relates_patterns(a, c)
-      }
-    }
-  } by {
-    carrying_patterns_adds_up(first, next, a, b, c)
-  }
-}
-
-proof fn a_variant_is_an_orientation(allowed: Allowed, pattern: Pattern, other: Pattern) {
-  require other.shape().is_at_origin(), allowed.relates_patterns(pattern, other)
-  claim any orientation in allowed.orientations() { other == pattern.oriented(orientation) }
-
-  prove every move: Move {
-    if move.carries_pattern(pattern, other) { other == pattern.oriented(move.orientation) }
-  } by {
-    carrying_takes_bounds(move, pattern.shape(), other.shape())
-    a_move_makes_one_pattern(move, pattern, other, pattern.oriented(move.orientation))
-  }
-}
-
-proof fn patterns_are_in_one_order(a: Pattern, b: Pattern, c: Pattern) {
-  claim if a <= b and b <= c { a <= c }
-  claim (a < b) == not (b <= a)
-  claim if a <= b and b <= a { a == b }
-}
-
-proof fn staying_put_keeps_a_pattern(pattern: Pattern) {
-  claim Motion.identity().exact().carries_pattern(pattern, pattern)
-
-  stay = Motion.identity().exact()
-  staying_put_is_a_symmetry(pattern.shape.cells)
-  prove every i, cell in pattern.shape.cells {
-    every j, target in pattern.shape.cells {
-      if stay.takes(cell, target) { stay.orientation.takes(pattern.tile(i), pattern.tile(j)) }
-    }
-  } by {
-    an_unturned_tile_stays(pattern.tile(i))
   }
 }

@@ -1,5 +1,116 @@
 // The steps behind the claims and laws on shapes.
+// The first group has its twins in pattern.stet, in the same order.
 part of cube
+
+proof fn staying_put_keeps_a_shape(cells: [Cell]) {
+  claim Motion.identity().exact().carries(cells, cells)
+}
+
+proof fn carrying_shapes_adds_up(first: Move, next: Move, a: [Cell], b: [Cell], c: [Cell]) {
+  require first.carries(a, b), next.carries(b, c)
+  claim first.then(next).carries(a, c)
+
+  prove every x in a {
+    every y in b {
+      every z in c {
+        if first.takes(x, y) and next.takes(y, z) { first.then(next).takes(x, z) }
+      }
+    }
+  } by {
+    steps_add_up(first, next, x, y, z)
+  }
+}
+
+proof fn carrying_shapes_goes_back(move: Move, a: [Cell], b: [Cell]) {
+  require move.carries(a, b)
+  claim move.inverse().carries(b, a)
+
+  prove every x in a {
+    every y in b { move.inverse().takes(y, x) == move.takes(x, y) }
+  } by {
+    a_step_goes_back(move, x, y)
+  }
+}
+
+proof fn a_move_makes_one_shape(move: Move, shape: Shape, a: Shape, b: Shape) {
+  require move.carries(shape.cells, a.cells), move.carries(shape.cells, b.cells)
+  claim a == b
+
+  carrying_takes_bounds(move, shape, a)
+  carrying_takes_bounds(move, shape, b)
+  prove every cell in shape.cells {
+    every x in a.cells {
+      every y in b.cells {
+        if move.takes(cell, x) and move.takes(cell, y) { x == y }
+      }
+    }
+  }
+
+  same_members_sorted(a.cells, b.cells, (x, y) => x < y)
+}
+
+proof fn a_shape_lands_where_it_is_carried(motion: Motion, from: Shape, to: Shape) {
+  require motion.exact().carries(from.cells, to.cells)
+  claim from.moved(motion) == to
+
+  carrying_takes_bounds(motion.exact(), from, to)
+  a_box_lands_where_it_is_taken(motion, from.bounds, to.bounds)
+  a_move_makes_one_shape(motion.exact(), from, from.moved(motion), to)
+}
+
+proof fn relating_shapes_adds_up(allowed: Allowed, a: Shape, b: Shape, c: Shape) {
+  require allowed.relates(a, b), allowed.relates(b, c)
+  claim allowed.relates(a, c)
+
+  prove every first: Move {
+    every next: Move {
+      if allowed.permits(first.orientation)
+          and first.carries(a.cells, b.cells)
+          and allowed.permits(next.orientation)
+          and next.carries(b.cells, c.cells) {
+        allowed.relates(a, c)
+      }
+    }
+  } by {
+    carrying_shapes_adds_up(first, next, a.cells, b.cells, c.cells)
+
+    // The two moves in turn are the one that joins the ends.
+    relates_by(allowed, first.then(next), a, c)
+  }
+}
+
+proof fn relating_shapes_goes_back(allowed: Allowed, a: Shape, b: Shape) {
+  require allowed.relates(a, b)
+  claim allowed.relates(b, a)
+
+  prove every move: Move {
+    if allowed.permits(move.orientation) and move.carries(a.cells, b.cells) {
+      allowed.relates(b, a)
+    }
+  } by {
+    carrying_shapes_goes_back(move, a.cells, b.cells)
+    permitting_goes_back(allowed, move.orientation)
+  }
+}
+
+proof fn a_shapes_variant_is_an_orientation(allowed: Allowed, shape: Shape, other: Shape) {
+  require other.is_at_origin(), allowed.relates(shape, other)
+  claim any orientation in allowed.orientations() { other == shape.oriented(orientation) }
+
+  prove every move: Move {
+    if move.carries(shape.cells, other.cells) { other == shape.oriented(move.orientation) }
+  } by {
+    is_oriented_by(move, shape, other)
+  }
+}
+
+proof fn shapes_are_in_one_order(a: Shape, b: Shape, c: Shape) {
+  claim if a <= b and b <= c { a <= c }
+  claim (a < b) == not (b <= a)
+  claim if a <= b and b <= a { a == b }
+}
+
+// The rest have no twins.
 
 proof fn bounds_follow_cells(
   move: Move,
@@ -28,67 +139,6 @@ proof fn bounds_follow_cells(
         stays_level(move, box, moved, cell, target, side)
       }
     }
-  }
-}
-
-proof fn carrying_adds_up(first: Move, next: Move, a: [Cell], b: [Cell], c: [Cell]) {
-  require first.carries(a, b), next.carries(b, c)
-  claim first.then(next).carries(a, c)
-
-  prove every x in a {
-    every y in b {
-      every z in c {
-        if first.takes(x, y) and next.takes(y, z) { first.then(next).takes(x, z) }
-      }
-    }
-  } by {
-    steps_add_up(first, next, x, y, z)
-  }
-}
-
-proof fn carrying_goes_back(move: Move, a: [Cell], b: [Cell]) {
-  require move.carries(a, b)
-  claim move.inverse().carries(b, a)
-
-  prove every x in a {
-    every y in b { move.inverse().takes(y, x) == move.takes(x, y) }
-  } by {
-    a_step_goes_back(move, x, y)
-  }
-}
-
-proof fn relating_goes_back(allowed: Allowed, a: Shape, b: Shape) {
-  require allowed.relates(a, b)
-  claim allowed.relates(b, a)
-
-  prove every move: Move {
-    if allowed.permits(move.orientation) and move.carries(a.cells, b.cells) {
-      allowed.relates(b, a)
-    }
-  } by {
-    carrying_goes_back(move, a.cells, b.cells)
-    permitting_goes_back(allowed, move.orientation)
-  }
-}
-
-proof fn relating_adds_up(allowed: Allowed, a: Shape, b: Shape, c: Shape) {
-  require allowed.relates(a, b), allowed.relates(b, c)
-  claim allowed.relates(a, c)
-
-  prove every first: Move {
-    every next: Move {
-      if allowed.permits(first.orientation)
-          and first.carries(a.cells, b.cells)
-          and allowed.permits(next.orientation)
-          and next.carries(b.cells, c.cells) {
-        allowed.relates(a, c)
-      }
-    }
-  } by {
-    carrying_adds_up(first, next, a.cells, b.cells, c.cells)
-
-    // The two moves in turn are the one that joins the ends.
-    relates_by(allowed, first.then(next), a, c)
   }
 }
 
@@ -137,72 +187,10 @@ proof fn level_is_furthest(shape: Shape, side: Direction) {
   claim any cell in shape.cells { cell.exact().toward(side) == shape.bounds.level(side) }
 }
 
-// A move makes only one shape of another.
-proof fn a_move_has_one_result(move: Move, shape: Shape, a: Shape, b: Shape) {
-  require move.carries(shape.cells, a.cells), move.carries(shape.cells, b.cells)
-  claim a == b
-
-  carrying_takes_bounds(move, shape, a)
-  carrying_takes_bounds(move, shape, b)
-  prove every cell in shape.cells {
-    every x in a.cells {
-      every y in b.cells {
-        if move.takes(cell, x) and move.takes(cell, y) { x == y }
-      }
-    }
-  }
-
-  same_members_sorted(a.cells, b.cells, (x, y) => x < y)
-}
-
 proof fn is_oriented_by(move: Move, shape: Shape, other: Shape) {
   require move.carries(shape.cells, other.cells), other.is_at_origin()
   claim other == shape.oriented(move.orientation)
 
   carrying_takes_bounds(move, shape, other)
-  a_move_has_one_result(move, shape, other, shape.oriented(move.orientation))
-}
-
-proof fn is_least_of_its_kind(shape: Shape, allowed: Allowed, best: Shape, other: Shape) {
-  require other.is_at_origin(), allowed.relates(shape, other)
-  require every orientation: Orientation {
-    if allowed.permits(orientation) { best <= shape.oriented(orientation) }
-  }
-
-  claim best <= other
-
-  prove every move: Move {
-    if allowed.permits(move.orientation) and move.carries(shape.cells, other.cells) {
-      best <= other
-    }
-  } by {
-    is_oriented_by(move, shape, other)
-  }
-}
-
-proof fn shapes_are_in_one_order(a: Shape, b: Shape, c: Shape) {
-  claim if a <= b and b <= c { a <= c }
-  claim (a < b) == not (b <= a)
-  claim if a <= b and b <= a { a == b }
-}
-
-proof fn is_among_orientations(shape: Shape, allowed: Allowed, found: [Shape], other: Shape) {
-  require other.is_at_origin(), allowed.relates(shape, other)
-  require every orientation: Orientation {
-    if allowed.permits(orientation) { found.has(shape.oriented(orientation)) }
-  }
-
-  claim found.has(other)
-
-  prove every move: Move {
-    if allowed.permits(move.orientation) and move.carries(shape.cells, other.cells) {
-      found.has(other)
-    }
-  } by {
-    is_oriented_by(move, shape, other)
-  }
-}
-
-proof fn staying_put_is_a_symmetry(cells: [Cell]) {
-  claim Motion.identity().exact().carries(cells, cells)
+  a_move_makes_one_shape(move, shape, other, shape.oriented(move.orientation))
 }

@@ -1,12 +1,5 @@
+// A shape's canonical form and its orientations. pattern_forms.stet does the same for a pattern.
 part of cube
-
-// The shape turned this way, with the low corner of its bounds at (0, 0, 0).
-pub fn Shape.oriented(self, orientation: Orientation) -> Shape {
-  claim result.is_at_origin() and result.bounds == @bounds_when(orientation)
-  claim Move.placing(orientation, @bounds, result.bounds.low.exact()).carries(@cells, result.cells)
-
-  @refilled(orientation, @bounds_when(orientation))
-}
 
 // The one shape that stands for all those that an allowed motion can make of this one. It's at the
 // origin, and is the least of them by `<`. Compare it, or use it as a key.
@@ -15,7 +8,7 @@ pub fn Shape.canonical(self, allowed: Allowed) -> Shape {
   claim every other: Shape {
     if other.is_at_origin() and allowed.relates(self, other) { result <= other }
   } by {
-    is_least_of_its_kind(self, allowed, result, other)
+    a_shapes_variant_is_an_orientation(allowed, self, other)
   }
 
   // Shapes are ordered by their bounds first, so most orientations lose before any cell is moved.
@@ -43,19 +36,26 @@ pub fn Shape.canonical(self, allowed: Allowed) -> Shape {
   best
 }
 
-// The bounds that `oriented` gives.
-fn Shape.bounds_when(self, orientation: Orientation) -> Cuboid {
-  claim result.low == Cell(0, 0, 0)
-    and result.span() == orientation.image(@bounds.span()).magnitudes()
-
-  Cuboid { low, high } = @bounds
-  (x, y, z) = (high.x - low.x, high.y - low.y, high.z - low.z)
-  Cuboid {
-    low: Cell(0, 0, 0),
-    high: Cell {
-      x: Int(orientation.coordinate(:x, x, y, z).abs()),
-      y: Int(orientation.coordinate(:y, x, y, z).abs()),
-      z: Int(orientation.coordinate(:z, x, y, z).abs()),
-    },
+// Each different way that the shape can lie, at the origin. The first is the way it lies now.
+pub fn Shape.orientations(self, allowed: Allowed) -> List<Shape> {
+  claim every shape in result { shape.is_at_origin() and allowed.relates(self, shape) }
+  claim every other: Shape {
+    if other.is_at_origin() and allowed.relates(self, other) { result.has(other) }
+  } by {
+    a_shapes_variant_is_an_orientation(allowed, self, other)
   }
+
+  claim result.all_distinct(each => each)
+  claim result.first() == @oriented(Orientation.identity())
+
+  var found = List<Shape>()
+  orientations = allowed.orientations()
+  for at, orientation in orientations {
+    invariant every done in orientations[..at] { found.has(@oriented(done)) }
+    invariant if at == 0 { found.is_empty() } else { found.first() == @oriented(orientations[0]) }
+
+    found.push_unique(@oriented(orientation))
+  }
+
+  found
 }

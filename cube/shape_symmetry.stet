@@ -1,28 +1,6 @@
+// The motions that carry a shape onto itself or another. pattern_symmetry.stet has the same calls,
+// so change the two together.
 part of cube
-
-// Each different way that the shape can lie, at the origin. The first is the way it lies now.
-pub fn Shape.orientations(self, allowed: Allowed) -> List<Shape> {
-  claim every shape in result { shape.is_at_origin() and allowed.relates(self, shape) }
-  claim every other: Shape {
-    if other.is_at_origin() and allowed.relates(self, other) { result.has(other) }
-  } by {
-    is_among_orientations(self, allowed, result, other)
-  }
-
-  claim result.all_distinct(each => each)
-  claim result.first() == @oriented(Orientation.identity())
-
-  var found = List<Shape>()
-  orientations = allowed.orientations()
-  for at, orientation in orientations {
-    invariant every done in orientations[..at] { found.has(@oriented(done)) }
-    invariant if at == 0 { found.is_empty() } else { found.first() == @oriented(orientations[0]) }
-
-    found.push_unique(@oriented(orientation))
-  }
-
-  found
-}
 
 // Every allowed motion that carries the shape onto itself where it stands. The identity is first.
 pub fn Shape.symmetries(self, allowed: Allowed) -> List<Motion> fails OutOfRange {
@@ -50,7 +28,7 @@ pub fn Shape.symmetries(self, allowed: Allowed) -> List<Motion> fails OutOfRange
     }
   }
 
-  proof staying_put_is_a_symmetry(@cells)
+  proof staying_put_keeps_a_shape(@cells)
   var found = List<Motion>()
   orientations = allowed.orientations()
   for at, orientation in orientations {
@@ -133,7 +111,7 @@ fn Shape.landing_on(self, target: Shape, orientation: Orientation) -> Motion? fa
   proof if only.carries(@cells, target.cells) { carrying_takes_bounds(only, self, target) }
   if @bounds_when(orientation) != target.bounds_when(Orientation.identity()) { return none }
   landed = @refilled(orientation, target.bounds)
-  proof if only.carries(@cells, target.cells) { a_move_has_one_result(only, self, landed, target) }
+  proof if only.carries(@cells, target.cells) { a_move_makes_one_shape(only, self, landed, target) }
   if landed != target { return none }
   orientation.placing(@bounds, target.bounds.low)
 }

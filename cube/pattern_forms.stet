@@ -1,4 +1,5 @@
-// A pattern's canonical form and its orientations. shape_forms.stet does the same for a shape.
+// A pattern's canonical form and its orientations. It follows shape_forms.stet line for line,
+// except that orientations with the same bare shape share it.
 part of cube
 
 // The one pattern that stands for all those that an allowed motion can make of this one. It's at
@@ -16,17 +17,18 @@ pub fn Pattern.canonical(self, allowed: Allowed) -> Pattern {
   first = orientations.min_by(orientation => @shape().bounds_when(orientation)) else never
   var best = @oriented(first)
   for at, orientation in orientations {
+    // The best so far is an allowed variant, and is no greater than any that has been tried.
     invariant best.shape().is_at_origin() and allowed.relates_patterns(self, best)
-    invariant every done in orientations[..at] { best <= @oriented(done) }
     invariant best <= @oriented(first)
+    invariant every done in orientations[..at] { best <= @oriented(done) }
 
     if orientation == first or @shape().bounds_when(orientation) > best.bounds() { continue }
     candidate = @oriented(orientation)
-    proof patterns_are_in_one_order(candidate, best, @oriented(first))
+    proof values_are_in_one_order(candidate, best, @oriented(first))
     prove every done in orientations[..at] {
       if candidate < best { candidate <= @oriented(done) }
     } by {
-      patterns_are_in_one_order(candidate, best, @oriented(done))
+      values_are_in_one_order(candidate, best, @oriented(done))
     }
 
     if candidate < best { best = candidate }

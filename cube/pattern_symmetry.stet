@@ -1,5 +1,5 @@
 // The motions that carry a pattern onto itself or another. It follows shape_symmetry.stet line for
-// line, except that each search here remembers its misses.
+// line, except that each search here remembers its misses. That state keeps them from sharing code.
 part of cube
 
 // Every allowed motion that carries the pattern onto itself where it stands. The identity is first.

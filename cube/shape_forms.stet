@@ -1,4 +1,5 @@
-// A shape's canonical form and its orientations. pattern_forms.stet does the same for a pattern.
+// A shape's canonical form and its orientations. pattern_forms.stet has the same calls, so
+// change the two together. One generic `canonical` was slower, and too hard to prove for patterns.
 part of cube
 
 // The one shape that stands for all those that an allowed motion can make of this one. It's at the
@@ -23,11 +24,11 @@ pub fn Shape.canonical(self, allowed: Allowed) -> Shape {
 
     if orientation == first or @bounds_when(orientation) > best.bounds { continue }
     candidate = @oriented(orientation)
-    proof shapes_are_in_one_order(candidate, best, @oriented(first))
+    proof values_are_in_one_order(candidate, best, @oriented(first))
     prove every done in orientations[..at] {
       if candidate < best { candidate <= @oriented(done) }
     } by {
-      shapes_are_in_one_order(candidate, best, @oriented(done))
+      values_are_in_one_order(candidate, best, @oriented(done))
     }
 
     if candidate < best { best = candidate }

@@ -47,7 +47,7 @@ pub proof fn pattern_forms_match_exactly_when_related(allowed: Allowed, a: Patte
     relating_patterns_adds_up(allowed, a, b, b_form)
     relating_patterns_adds_up(allowed, b, a, a_form)
     prove a_form <= b_form and b_form <= a_form
-    patterns_are_in_one_order(a_form, b_form, a_form)
+    values_are_in_one_order(a_form, b_form, a_form)
   }
 
   // Patterns that share a form are joined by going from one to the form, and back to the other.
@@ -82,7 +82,7 @@ pub proof fn a_form_has_the_bare_shapes_form(allowed: Allowed, pattern: Pattern)
     prove form <= rival
   }
 
-  shapes_are_in_one_order(bare, form.shape(), bare)
+  values_are_in_one_order(bare, form.shape(), bare)
 }
 
 // The harm to rule out: a move loses a tile, makes one up, or leaves one facing the old way.

@@ -121,12 +121,6 @@ proof fn a_patterns_variant_is_an_orientation(allowed: Allowed, pattern: Pattern
   }
 }
 
-proof fn patterns_are_in_one_order(a: Pattern, b: Pattern, c: Pattern) {
-  claim if a <= b and b <= c { a <= c }
-  claim (a < b) == not (b <= a)
-  claim if a <= b and b <= a { a == b }
-}
-
 // The rest have no twins.
 
 proof fn spots_make_a_shape(

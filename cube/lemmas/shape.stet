@@ -104,12 +104,6 @@ proof fn a_shapes_variant_is_an_orientation(allowed: Allowed, shape: Shape, othe
   }
 }
 
-proof fn shapes_are_in_one_order(a: Shape, b: Shape, c: Shape) {
-  claim if a <= b and b <= c { a <= c }
-  claim (a < b) == not (b <= a)
-  claim if a <= b and b <= a { a == b }
-}
-
 // The rest have no twins.
 
 proof fn bounds_follow_cells(
@@ -193,4 +187,11 @@ proof fn is_oriented_by(move: Move, shape: Shape, other: Shape) {
 
   carrying_takes_bounds(move, shape, other)
   a_move_makes_one_shape(move, shape, other, shape.oriented(move.orientation))
+}
+
+// This serves for patterns too.
+proof fn values_are_in_one_order<T: Ordered + Exact>(a: T, b: T, c: T) {
+  claim if a <= b and b <= c { a <= c }
+  claim (a < b) == not (b <= a)
+  claim if a <= b and b <= a { a == b }
 }

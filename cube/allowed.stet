@@ -26,13 +26,12 @@ const named_choices: List<Allowed> = [
 
 // It's inline so that `orientations` tests which case it has once, and not for each orientation.
 pub inline fn Allowed.permits(self, orientation: Orientation) -> Bool {
-  // The same in terms of what the orientation does. A turn keeps a right hand right.
-  spec is_turn = orientation.x.times(1).cross(orientation.y.times(1)) == orientation.z.times(1)
+  // The same in terms of what the orientation does.
   claim result == match self {
     :shifts => every axis: Axis { orientation.keeps_heights(axis) }
-    :upright_turns(up) => is_turn and orientation.keeps_heights(up)
+    :upright_turns(up) => orientation.is_turn() and orientation.keeps_heights(up)
     :upright_turns_and_flips(up) => orientation.keeps_heights(up)
-    :turns => is_turn
+    :turns => orientation.is_turn()
     :turns_and_flips => true
     :listed(listed) => listed.set.has(orientation)
   }

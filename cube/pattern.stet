@@ -41,7 +41,7 @@ pub fn Pattern.new(entries: [(Cell, Tile)]) -> Pattern fails NoCells | OutOfRang
   (palette, spots) = with_palette(entries)
   cells = spots.map(spot => spot.cell)
   shape = Shape(cells)
-  if first_repeated_cell(spots) is some(cell) { fail TilesClash { cell } }
+  if first_repeated_cell(cells) is some(cell) { fail TilesClash { cell } }
 
   proof same_members_sorted(cells, shape.cells, (a, b) => a < b)
   Pattern { shape: Frozen.of(shape), tiles: TileList(palette, spots.map(spot => spot.pick)) }
@@ -83,25 +83,25 @@ fn with_palette(entries: [(Cell, Tile)]) -> (List<Tile>, List<Spot>) {
   (palette, spots)
 }
 
-fn first_repeated_cell(spots: [Spot]) -> Cell? {
-  spec is_in_order = every j in 0..spots.size {
-    every i in 0..j { spots[i].cell <= spots[j].cell }
-  }
-
+// The least of some sorted cells that comes twice.
+//
+// Their order is a condition of the claim, and not a `proved require`, because `<` on a record is
+// ordinary code. Requiring it would stop callers that say `must not panic` (AGENTS.md).
+fn first_repeated_cell(cells: [Cell]) -> Cell? {
   claim if result is some(cell) {
-    any i in 1..spots.size { spots[i - 1].cell == cell and spots[i].cell == cell }
+    any i in 1..cells.size { cells[i - 1] == cell and cells[i] == cell }
   }
 
-  claim if is_in_order {
-    every j in 0..spots.size {
+  claim if cells.is_sorted() {
+    every j in 0..cells.size {
       every i in 0..j {
-        if spots[i].cell == spots[j].cell { result is some(cell) and cell <= spots[j].cell }
+        if cells[i] == cells[j] { result is some(cell) and cell <= cells[j] }
       }
     }
   }
 
-  for i in 1..spots.size {
-    if spots[i - 1].cell == spots[i].cell { return spots[i].cell }
+  for i in 1..cells.size {
+    if cells[i - 1] == cells[i] { return cells[i] }
   }
 
   none
@@ -149,10 +149,13 @@ pub fn Pattern.oriented(self, orientation: Orientation) -> Pattern {
 }
 
 // Turns the cells and their tiles, and puts them in a box that has the size of the turned bounds.
+//
+// This and `spots_placed` read `@shape.bounds`, since a `proved require` that reached the getter
+// `bounds()` would stop callers that say `must not panic` (AGENTS.md).
 fn Pattern.refilled(self, orientation: Orientation, bounds: Cuboid) -> Pattern {
-  spec move = Move.placing(orientation, @bounds(), bounds.low.exact())
+  spec move = Move.placing(orientation, @shape.bounds, bounds.low.exact())
   proved require bounds.span() == orientation.image(@shape.bounds.span()).magnitudes()
-  claim result.bounds() == bounds and move.carries_pattern(self, result)
+  claim result.shape.bounds == bounds and move.carries_pattern(self, result)
 
   spots = @spots_placed(orientation, bounds)
   (cells, picks) = (spots.map(spot => spot.cell), spots.map(spot => spot.pick))
@@ -164,7 +167,7 @@ fn Pattern.refilled(self, orientation: Orientation, bounds: Cuboid) -> Pattern {
 
 // Where `refilled` takes each cell and its pick, in their new order.
 fn Pattern.spots_placed(self, orientation: Orientation, bounds: Cuboid) -> List<Spot> {
-  spec move = Move.placing(orientation, @bounds(), bounds.low.exact())
+  spec move = Move.placing(orientation, @shape.bounds, bounds.low.exact())
   proved require bounds.span() == orientation.image(@shape.bounds.span()).magnitudes()
   claim move.carries_picks(self, result)
   claim every j in 0..result.size {

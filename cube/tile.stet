@@ -17,7 +17,8 @@ pub fn Tile.new(kind: Kind, orientation: Orientation = Orientation.identity()) -
     a_detour_says_what_looks_alike(detours, kind, rank, orientation)
   }
 
-  // An orientation looks like itself, so only those before it have to be tried.
+  // An orientation looks like itself, so only those before it have to be tried. To try them all
+  // and end in `never` would stop callers that say `must not panic` (AGENTS.md).
   own = orientation.rank()
   proof looking_alike_is_an_equivalence(kind, orientation, orientation, orientation)
   proof ranks_name_orientations(orientation)
@@ -32,8 +33,11 @@ pub fn Tile.new(kind: Kind, orientation: Orientation = Orientation.identity()) -
   Tile { kind, rank: u8(rank) }
 }
 
-// By ranks, `rows[a][b]` followed by `a` is `b`. It's a table since a caller makes a tile for each
-// cell.
+// The detour from one orientation to another is what you'd do before the first in order to get the
+// second. The two look alike exactly when that detour is one of the kind's symmetries.
+//
+// `rows[a][b]` is the detour from `a` to `b`, all by rank. It's a table since a caller makes a tile
+// for each cell.
 type Detours { rows: List<List<Rank>> }
   claim @rows.size == 48 and every a, row in @rows {
     row.size == 48

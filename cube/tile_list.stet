@@ -47,12 +47,14 @@ fn TileList.new(palette: [Tile], picks: [u32]) -> TileList {
   TileList { palette: sorted, picks: repicked }
 }
 
+// Where a tile is among some sorted tiles.
+//
+// Their order is a condition of the claim, and not a `proved require`, because `<` on a record is
+// ordinary code. Requiring it would stop callers that say `must not panic` (AGENTS.md).
 fn place_of(tile: Tile, sorted: [Tile]) -> Int {
-  spec is_in_order = every j in 0..sorted.size {
-    every i in 0..j { sorted[i] < sorted[j] }
+  claim if sorted.is_sorted() and sorted.has(tile) {
+    0 <= result < sorted.size and sorted[result] == tile
   }
-
-  claim if is_in_order and sorted.has(tile) { 0 <= result < sorted.size and sorted[result] == tile }
 
   sorted.partition_point(other => other < tile)
 }

@@ -10,6 +10,8 @@ pub spec fn Cuboid.low_after(self, orientation: Orientation) -> Vector {
   Vector { x: min(a.x, b.x), y: min(a.y, b.y), z: min(a.z, b.z) }
 }
 
+// This is `box.has(cell)` as a pure term, for `proved require`s. One that called that ordinary
+// method would stop callers that say `must not panic` (AGENTS.md).
 spec fn Cell.is_in(self, box: Cuboid) -> Bool {
   box.low.x <= @x <= box.high.x and box.low.y <= @y <= box.high.y and box.low.z <= @z <= box.high.z
 }

@@ -14,7 +14,9 @@ pub spec fn Orientation.image(self, v: Vector) -> Vector {
   @x.times(v.x).plus(@y.times(v.y)).plus(@z.times(v.z))
 }
 
-// A turn keeps a right hand right.
+// A turn keeps a right hand right. This is `not is_flipped()` as a pure term, for
+// `proved require`s. One that called that ordinary method would stop callers that say
+// `must not panic` (AGENTS.md).
 spec fn Orientation.is_turn(self) -> Bool { @x.times(1).cross(@y.times(1)) == @z.times(1) }
 
 // What a motion means: where it takes the center of a cell.

@@ -76,6 +76,8 @@ spec fn Move.carries_picks(self, from: Pattern, spots: [Spot]) -> Bool {
     }
 }
 
+// Whether each miss's two places are in their patterns' bounds. It's for a `proved require`, so it
+// uses only fields and pure terms.
 spec fn are_in_bounds(misses: [Miss], from: Pattern, to: Pattern) -> Bool {
   opaque
   every miss in misses {

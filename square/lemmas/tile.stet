@@ -1,6 +1,7 @@
 // The steps behind the claims and laws on kinds and tiles.
 part of square
 
+// A new kind has no symmetry that stone lacks, so this shows that it's flat.
 proof fn stone_has_every_flat_symmetry() {
   claim every each: cube.Orientation { stone.has_symmetry(each) == (each.z == :plus_z) }
 }

@@ -41,7 +41,7 @@ pub fn Pattern.new(entries: [(Cell, Tile)]) -> Pattern fails NoCells | OutOfRang
   (palette, spots) = with_palette(entries)
   cells = spots.map(spot => spot.cell)
   shape = Shape(cells)
-  if first_repeated_cell(cells) is some(cell) { fail TilesClash { cell } }
+  if first_repeated_cell(spots) is some(cell) { fail TilesClash { cell } }
 
   proof same_members_sorted(cells, shape.cells, (a, b) => a < b)
   Pattern { shape: Frozen.of(shape), tiles: TileList(palette, spots.map(spot => spot.pick)) }
@@ -83,25 +83,25 @@ fn with_palette(entries: [(Cell, Tile)]) -> (List<Tile>, List<Spot>) {
   (palette, spots)
 }
 
-// The least of some sorted cells that comes twice.
+// The least cell that comes twice among some spots, which are sorted by cell.
 //
 // Their order is a condition of the claim, and not a `proved require`, because `<` on a record is
 // ordinary code. Requiring it would stop callers that say `must not panic` (AGENTS.md).
-fn first_repeated_cell(cells: [Cell]) -> Cell? {
+fn first_repeated_cell(spots: [Spot]) -> Cell? {
   claim if result is some(cell) {
-    any i in 1..cells.size { cells[i - 1] == cell and cells[i] == cell }
+    any i in 1..spots.size { spots[i - 1].cell == cell and spots[i].cell == cell }
   }
 
-  claim if cells.is_sorted() {
-    every j in 0..cells.size {
+  claim if spots.map(spot => spot.cell).is_sorted() {
+    every j in 0..spots.size {
       every i in 0..j {
-        if cells[i] == cells[j] { result is some(cell) and cell <= cells[j] }
+        if spots[i].cell == spots[j].cell { result is some(cell) and cell <= spots[j].cell }
       }
     }
   }
 
-  for i in 1..cells.size {
-    if cells[i - 1] == cells[i] { return cells[i] }
+  for i in 1..spots.size {
+    if spots[i - 1].cell == spots[i].cell { return spots[i].cell }
   }
 
   none

@@ -18,9 +18,6 @@ None.
 
 ## Other rules
 - A shape's or a pattern's cells needn't touch. A cell that's given twice counts once, so long as its tiles are equal.
-- Turning a flat piece over is a flip on the square grid, and a turn on the cubic one.
-- Of a shape's variants at the origin, its canonical form has the least size along x, then y, then z, and then the least list of cells.
 - Symmetries are motions, so two may move the shape's own cells alike. A single cell has 8 on the square grid, and 48 on the cubic one.
 - In a description in space, a turn of more than 180 degrees is given as a smaller one about the reversed axis.
 - Two kinds may share a number. Two tiles of a kind look the same when one's orientation is a symmetry of the kind followed by the other's orientation.
-- A square kind keeps just its flat symmetries when `solid()` takes it into space, so there even a plain one has a top and a bottom.

@@ -124,7 +124,7 @@ def uses_of_everything():
 def examples():
     """Each example's name, its source, and the lines that its comments say it prints."""
     shown = re.findall(r"```stet\n(.*?)```", (PACKAGE / "README.md").read_text(), re.S)
-    assert len(shown) == 3
+    assert len(shown) == 4
     for number, source in enumerate([*shown, CUBIC_EXAMPLE], 1):
         yield f"example {number}", source, re.findall(r"Console\.print.*  // (.*)", source)
 

@@ -69,7 +69,7 @@ fn Orientation.keeps(self, axis: Axis) -> Bool {
 
 // What `Allowed.only` keeps of a list that none of the named choices matches.
 pub type Listed { set: OrientationSet }
-  claim @set.is_closed()
+  claim @set.is_complete()
 
 Listed is Equal
 
@@ -77,7 +77,8 @@ Listed is Shown {
   fn text(self) -> Text { "{Allowed.listed(self).orientations()}" }
 }
 
-// These two are listed, but `first.then(next)` isn't. They may be the same orientation.
+// The list isn't complete: these two are listed, but `first.then(next)` isn't. They may be the same
+// orientation.
 pub data NotClosed { first: Orientation, next: Orientation }
 
 NotClosed is Shown {

@@ -4,11 +4,11 @@ part of cube
 // which are the orientations that leave it looking the same. Kinds are equal when both of those
 // are.
 pub type Kind { number: Int, symmetries: OrientationSet }
-  claim @symmetries.is_closed()
+  claim @symmetries.is_complete()
 
 Kind is Ordered
 
-// Give any of its symmetries, or none. The identity and all their combinations are added.
+// List any of its symmetries, or none. The identity and all their combinations are added.
 pub fn Kind.new(number: Int, symmetries: [Orientation] = []) -> Kind {
   claim result.number() == number and every each in symmetries { result.has_symmetry(each) }
 

@@ -1,8 +1,8 @@
 // Orientations as small numbers, and sets of them as bits, so that a tile is a small plain value.
 //
-// A set is closed if it has the identity and every combination of its members. A kind's symmetries
-// are closed, and so is a choice of allowed motions. A kind gets there by adding what's missing, in
-// `generated_by`, while a choice refuses a set in which `first_gap` finds something missing.
+// A set is complete if it has the identity and every combination of its members. A kind's
+// symmetries and a choice of allowed motions are both complete sets, made from a caller's list. A
+// kind adds what's missing, by `generated_by`. A choice finds it by `first_gap`, and refuses.
 part of cube
 
 type Rank = u8 where it < 48
@@ -57,7 +57,7 @@ fn OrientationSet.first_gap(self) -> NotClosed? {
     @has(gap.first) and @has(gap.next) and not @has(gap.first.then(gap.next))
   }
 
-  claim if result is none and @has(Orientation.identity()) { @is_closed() }
+  claim if result is none and @has(Orientation.identity()) { @is_complete() }
 
   members = @list()
   for i, first in members {
@@ -75,28 +75,28 @@ fn OrientationSet.first_gap(self) -> NotClosed? {
   none
 }
 
-fn OrientationSet.with_identity(others: [Orientation]) -> OrientationSet {
+fn OrientationSet.with_identity(listed: [Orientation]) -> OrientationSet {
   claim every each: Orientation {
-    result.has(each) == (each == Orientation.identity() or others.has(each))
+    result.has(each) == (each == Orientation.identity() or listed.has(each))
   }
 
   var set = OrientationSet {}
   set.add(Orientation.identity())
-  for orientation in others { set.add(orientation) }
+  for orientation in listed { set.add(orientation) }
   set
 }
 
-// The least closed set that has the seeds.
-fn OrientationSet.generated_by(seeds: [Orientation]) -> OrientationSet {
+// The least complete set that has the orientations that a caller listed.
+fn OrientationSet.generated_by(listed: [Orientation]) -> OrientationSet {
   claim terminates
-  claim result.is_closed() and every each in seeds { result.has(each) }
+  claim result.is_complete() and every each in listed { result.has(each) }
   claim every other: OrientationSet {
-    if other.is_closed() and seeds.all(each => other.has(each)) { result.is_within(other) }
+    if other.is_complete() and listed.all(each => other.has(each)) { result.is_within(other) }
   }
 
-  var found = OrientationSet.with_identity(seeds)
+  var found = OrientationSet.with_identity(listed)
   loop {
-    invariant found.has(Orientation.identity()) and every each in seeds { found.has(each) }
+    invariant found.has(Orientation.identity()) and every each in listed { found.has(each) }
 
     decreases (1 << 48) - found.bits
 
@@ -115,7 +115,7 @@ fn OrientationSet.with_pairs_combined(self) -> OrientationSet {
   }
 
   claim every other: OrientationSet {
-    if other.is_closed() and @is_within(other) { result.is_within(other) }
+    if other.is_complete() and @is_within(other) { result.is_within(other) }
   }
 
   var grown = self
@@ -128,7 +128,7 @@ fn OrientationSet.with_pairs_combined(self) -> OrientationSet {
 
       invariant every b in members[..j] { grown.has(first.then(b)) }
       invariant every other: OrientationSet {
-        if other.is_closed() and @is_within(other) { grown.is_within(other) }
+        if other.is_complete() and @is_within(other) { grown.is_within(other) }
       }
 
       grown.add(first.then(next))

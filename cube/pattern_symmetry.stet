@@ -160,14 +160,14 @@ fn Pattern.landing_on(
 
 // Whether a place's tile lands on an equal one, or a gap on a gap.
 //
-// It reads `@shape.bounds`, since a `proved require` that reached the getter `bounds()` would stop
-// callers that say `must not panic` (AGENTS.md).
+// Its `proved require` reads the field `@shape.bounds`, where the code uses the getter. One that
+// reached the getter would stop callers that say `must not panic` (AGENTS.md).
 fn Pattern.matches_at(self, cell: Cell, target: Pattern, orientation: Orientation) -> Bool {
   spec move = Move.placing(orientation, @shape.bounds, target.shape.bounds.low.exact())
   proved require cell.is_in(@shape.bounds), move.takes_box(@shape.bounds, target.shape.bounds)
   claim if move.carries_pattern(self, target) { result }
 
-  to = cell.placed(orientation, @shape.bounds, target.shape.bounds)
+  to = cell.placed(orientation, @bounds(), target.bounds())
   proof if move.carries_pattern(self, target) {
     a_place_keeps_what_it_holds(move, self, target, cell, to)
   }

@@ -54,7 +54,8 @@ Listed is Shown {
   fn text(self) -> Text { "{Allowed.listed(self).orientations()}" }
 }
 
-// These two are listed, but `first.then(next)` isn't. They may be the same orientation.
+// The list isn't complete: these two are listed, but `first.then(next)` isn't. They may be the same
+// orientation.
 pub data NotClosed { first: Orientation, next: Orientation }
 
 NotClosed is Shown {

@@ -8,7 +8,7 @@ pub type Kind { layer: cube.Kind }
 
 Kind is Ordered
 
-// Give any of its symmetries, or none. The identity and all their combinations are added.
+// List any of its symmetries, or none. The identity and all their combinations are added.
 pub fn Kind.new(number: Int, symmetries: [Orientation] = []) -> Kind {
   claim result.solid() == cube.Kind(number, symmetries.map(each => each.solid()))
 
@@ -18,11 +18,11 @@ pub fn Kind.new(number: Int, symmetries: [Orientation] = []) -> Kind {
 }
 
 // These are worked out at build time, since a caller may ask for a ready-made kind at every cell.
-// All three are cubic kinds. `stone` can't come from the square `Kind.new`, whose proof rests on
-// it.
+// Unlike the other two, `stone` is a cubic kind. It can't come from the square `Kind.new`, because
+// the proof that each new kind is flat rests on it.
 const stone = cube.Kind(0, all_orientations.map(each => each.solid()))
-const arrow = cube.Kind(0, stone.symmetries().filter(each => each.x == :plus_x))
-const pipe = cube.Kind(0, stone.symmetries().filter(each => each.x.axis == :x))
+const arrow = Kind(0, all_orientations.filter(each => each.x == :plus_x))
+const pipe = Kind(0, all_orientations.filter(each => each.x.axis == :x))
 
 // A kind that looks the same in every orientation, like stone.
 pub fn Kind.plain(number: Int) -> Kind {
@@ -37,7 +37,7 @@ pub fn Kind.pointing(number: Int) -> Kind {
   claim result.number() == number
   claim every each: Orientation { result.has_symmetry(each) == (each.x == :plus_x) }
 
-  Kind { layer: arrow.numbered(number) }
+  Kind { layer: arrow.layer.numbered(number) }
 }
 
 // A kind that runs both ways along x until it's turned, like a pipe.
@@ -45,7 +45,7 @@ pub fn Kind.straight(number: Int) -> Kind {
   claim result.number() == number
   claim every each: Orientation { result.has_symmetry(each) == (each.x is :plus_x | :minus_x) }
 
-  Kind { layer: pipe.numbered(number) }
+  Kind { layer: pipe.layer.numbered(number) }
 }
 
 pub fn Kind.number(self) -> Int {

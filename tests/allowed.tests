@@ -1,10 +1,10 @@
 import gridmotion/cube {
   Allowed, Axis, Cell, Kind, NotClosed, Orientation, Pattern, Shape, Tile, all_orientations,
 }
-import ./lists { closed_lists, generated_by }
+import ./lists { complete_lists, generated_by }
 
-test "each of the cube's 98 closed lists permits just what it lists, however it's written" {
-  lists = closed_lists()
+test "each of the cube's 98 complete lists permits just what it lists, however it's written" {
+  lists = complete_lists()
   expect lists.size == 98  // The published number of subgroups of a cube's symmetries.
   for listed in lists {
     allowed = Allowed.only(listed)

@@ -1,7 +1,7 @@
 import gridmotion/cube { Kind, Orientation, all_orientations }
 import ./lists { generated_by }
 
-test "a kind's symmetries are all that some sequence of the given ones can do" (
+test "a kind's symmetries are all that some sequence of the listed ones can do" (
   number: Int,
   drawn: List<Orientation>,
 ) {

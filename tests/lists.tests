@@ -14,7 +14,7 @@ pub fn generated_by(seeds: [Orientation]) -> List<Orientation> {
 }
 
 // Every set of orientations that holds its own combinations, with the identity first.
-pub fn closed_lists() -> List<List<Orientation>> {
+pub fn complete_lists() -> List<List<Orientation>> {
   var found: List<List<Orientation>> = [[]], seen = Set<List<Bool>>(), at = 0
   while at < found.size {
     for orientation in all_orientations {

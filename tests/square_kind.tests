@@ -1,6 +1,6 @@
 import gridmotion/square { Kind, Orientation }
 
-test "flat kinds are equal when their numbers and closed sets are" {
+test "flat kinds are equal when their numbers and completed sets are" {
   (turn, flip_x, flip_y) = (Orientation.turn(), Orientation.flip(:x), Orientation.flip(:y))
   expect Kind(1, [turn]) == Kind(1, [Orientation.turn(3)])
   expect Kind(1, [turn]) != Kind(2, [turn])

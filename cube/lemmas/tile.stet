@@ -64,7 +64,7 @@ proof fn looking_alike_goes_back(kind: Kind, a: Orientation, b: Orientation) {
 
   detour = a.then(b.inverse())
   looks_alike_by_a_detour(kind, a, b)
-  a_closed_set_has_inverses(kind.symmetries, detour)
+  a_complete_set_has_inverses(kind.symmetries, detour)
   composing_is_associative(detour.inverse(), detour, b)
   orientations_cancel(detour)
   orientations_cancel(b)

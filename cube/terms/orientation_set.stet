@@ -2,7 +2,7 @@
 part of cube
 
 // Whether it has the identity, and every combination of its members.
-spec fn OrientationSet.is_closed(self) -> Bool {
+spec fn OrientationSet.is_complete(self) -> Bool {
   opaque
   @has(Orientation.identity()) and every first: Orientation {
     every next: Orientation {
